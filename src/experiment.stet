@@ -1,0 +1,44 @@
+// Everything that the measurements depend on. Nothing here is about workers or the network.
+import random
+import ./grid { Side }
+
+// The upper limits only keep the arithmetic within 64 bits.
+pub type Temperature = Decimal(3) where 0 < it <= 1_000_000
+pub type CopyCount = Int where 2 <= it <= 1_000_000
+pub type SweepCount = Int where 1 <= it <= 1_000_000
+
+// A place on the ladder of temperatures. Rung 0 is the coldest.
+pub type Rung = Size
+
+// A copy of the model is numbered by the rung that it starts on.
+pub type CopyId = Size
+
+pub data Experiment {
+  seed: u64,
+  side: Side,
+  sweeps: SweepCount,  // in each round
+  copies: CopyCount,   // and as many rungs
+  coldest: Temperature,
+  hottest: Temperature,
+} where coldest < hottest
+
+// Each rung is hotter than the one below it by the same factor.
+pub fn Experiment.temperature(self, rung: Rung) -> F64 {
+  ratio = F64(@hottest.units) / F64(@coldest.units)
+  F64(@coldest.units) / 1000.0 * ratio.pow(F64(rung) / F64(@copies - 1))
+}
+
+// How many spins one copy updates in one round.
+pub fn Experiment.updates_per_round(self) -> Int { @side * @side * @sweeps }
+
+pub type Purpose = first_grid | sweeps | swap
+
+// Every draw has a seed of its own, so work can be done anywhere, in any order and more than once.
+pub fn Experiment.seed_for(self, purpose: Purpose, round: Size, rung: Rung) -> u64 {
+  branch(branch(branch(@seed, Int(purpose)), round), rung)
+}
+
+fn branch(seed: u64, index: Int) -> u64 {
+  var rng = random.stream(seed, index)
+  rng.next()
+}
