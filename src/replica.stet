@@ -1,0 +1,79 @@
+// One copy of the model. In each round it sweeps, offers its energy, and settles the swap.
+import ./experiment { CopyId, Experiment, Rung }
+import ./grid { Grid, Reading }
+import ./swap
+
+// What happened on one rung in one round.
+pub data Entry { holder: CopyId, reading: Reading, next_rung: Rung }
+
+// What a copy tells its partner.
+pub type Offer {
+  pub readonly experiment: Experiment,
+  pub readonly round: Size,
+  pub readonly rung: Rung,
+  pub readonly energy: Int,
+}
+
+// What a copy reports once it has settled a round.
+pub type Outcome {
+  pub readonly experiment: Experiment,
+  pub readonly round: Size,
+  pub readonly rung: Rung,
+  pub readonly entry: Entry,
+}
+
+// The offer that the copy made in that round.
+pub fn Outcome.offer(self) -> Offer {
+  Offer { experiment: @experiment, round: @round, rung: @rung, energy: @entry.reading.energy }
+}
+
+pub type Replica {
+  pub readonly experiment: Experiment,
+  pub readonly id: CopyId,
+  pub readonly round: Size,  // the first round that it hasn't settled
+  pub readonly rung: Rung,
+  grid: Grid,
+  reading: Reading?,  // none until it has swept in this round
+  pub readonly last_outcome: Outcome?,
+}
+
+pub fn Replica.new(experiment: Experiment, id: CopyId) -> Replica {
+  require id < experiment.copies
+
+  grid = Grid.random(experiment.side, experiment.seed_for(:first_grid, 0, id))
+  Replica { experiment, id, round: 0, rung: id, grid, reading: none, last_outcome: none }
+}
+
+pub fn Replica.has_swept(self) -> Bool { @reading is not none }
+pub fn Replica.partner(self) -> Rung { swap.partner(@experiment, @round, @rung) }
+
+pub fn Replica.sweep(edit self) {
+  require not @has_swept()
+
+  seed = @experiment.seed_for(:sweeps, @round, @rung)
+  @grid = @grid.swept(@experiment.temperature(@rung), @experiment.sweeps, seed)
+  @reading = @grid.reading()
+}
+
+// Returns none until the copy has swept.
+pub fn Replica.offer(self) -> Offer? {
+  reading = try @reading
+  Offer { experiment: @experiment, round: @round, rung: @rung, energy: reading.energy }
+}
+
+// Decides the swap and starts the next round. Only the rung changes hands, and never the grid.
+// A copy that has no partner settles with its own offer.
+pub fn Replica.settle(edit self, offer: Offer) -> Outcome {
+  require offer.experiment == @experiment and offer.round == @round and offer.rung == @partner()
+
+  reading = @reading else panic("a copy sweeps before it settles")
+  next_rung = swap.next_rung(@experiment, @round, @rung, reading.energy, offer.energy)
+  entry = Entry { holder: @id, reading, next_rung }
+  outcome = Outcome { experiment: @experiment, round: @round, rung: @rung, entry }
+
+  @round += 1
+  @rung = next_rung
+  @reading = none
+  @last_outcome = outcome
+  outcome
+}
