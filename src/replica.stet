@@ -14,6 +14,11 @@ pub type Offer {
   pub readonly energy: Int,
 }
 
+// The offer that was made on a rung, as its entry records it.
+pub fn Offer.recorded(experiment: Experiment, round: Size, rung: Rung, entry: Entry) -> Offer {
+  Offer { experiment, round, rung, energy: entry.reading.energy }
+}
+
 // What a copy reports once it has settled a round.
 pub type Outcome {
   pub readonly experiment: Experiment,
@@ -22,10 +27,7 @@ pub type Outcome {
   pub readonly entry: Entry,
 }
 
-// The offer that the copy made in that round.
-pub fn Outcome.offer(self) -> Offer {
-  Offer { experiment: @experiment, round: @round, rung: @rung, energy: @entry.reading.energy }
-}
+pub fn Outcome.offer(self) -> Offer { Offer.recorded(@experiment, @round, @rung, @entry) }
 
 pub type Replica {
   pub readonly experiment: Experiment,

@@ -1,0 +1,44 @@
+// Replica exchange as a textbook gives it: one loop, one machine, and grids that change places.
+// It shares the grid, the temperatures and the seeds with the real code, and nothing else.
+import random
+import ./experiment { Experiment }
+import ./grid { Grid }
+import ./ledger { Ledger }
+import ./replica { Entry }
+
+// Returns each round's entries, from the coldest rung up.
+pub fn plain_run(experiment: Experiment, rounds: Int) -> List<List<Entry>> {
+  var ladder = List.filled_by(experiment.copies, id => {
+    (id, Grid.random(experiment.side, experiment.seed_for(:first_grid, 0, id)))
+  })
+
+  var record = List<List<Entry>>()
+  for round in 0..rounds {
+    var entries = List<Entry>()
+    for rung in 0..ladder.size {
+      (holder, grid) = ladder[rung]
+      seed = experiment.seed_for(:sweeps, round, rung)
+      swept = grid.swept(experiment.temperature(rung), experiment.sweeps, seed)
+      entries.push(Entry { holder, reading: swept.reading(), next_rung: rung })
+      ladder[rung] = (holder, swept)
+    }
+
+    for cold in round % 2..ladder.size - 1 by 2 {
+      hot = cold + 1
+      beta_gap = 1.0 / experiment.temperature(cold) - 1.0 / experiment.temperature(hot)
+      energy_gap = F64(entries[cold].reading.energy - entries[hot].reading.energy)
+      var rng = random.new(experiment.seed_for(:swap, round, cold))
+      if rng.float() < (beta_gap * energy_gap).exp() {
+        ladder.swap(cold, hot)
+        entries[cold].next_rung = hot
+        entries[hot].next_rung = cold
+      }
+    }
+
+    record.push(entries)
+  }
+
+  record
+}
+
+pub fn entries_of(ledger: Ledger) -> List<List<Entry>> { ledger.rounds.map(round => round.entries) }
