@@ -1,6 +1,7 @@
 // The record of completed rounds. Every worker keeps one.
 import ./experiment { CopyId, Experiment, Rung }
 import ./replica { Entry, Offer, Outcome }
+import ./undisturbed
 
 // A completed round, with an entry for each rung.
 pub type Round {
@@ -8,12 +9,18 @@ pub type Round {
   pub readonly number: Size,
   pub readonly entries: List<Entry>,
 }
+  claim @entries.size == @experiment.copies
+  claim every rung, entry in @entries { entry.is_undisturbed(@experiment, @number, rung) }
 
 pub type Ledger {
   pub readonly experiment: Experiment,
   pub readonly rounds: List<Frozen<Round>>,
   reported: Map<Rung, Entry>,  // in the open round
 }
+  claim every number, round in @rounds {
+    round.number == number and round.experiment == @experiment
+  }
+  claim every rung, entry in @reported { entry.is_undisturbed(@experiment, @rounds.size, rung) }
 
 pub fn Ledger.new(experiment: Experiment) -> Ledger {
   Ledger { experiment, rounds: [], reported: Map() }
@@ -59,4 +66,38 @@ pub fn Ledger.append(edit self, round: Frozen<Round>) -> Bool {
   @rounds.push(round)
   @reported.clear()
   true
+}
+
+// In every completed round, each temperature belongs to exactly one copy. There are as many entries
+// as copies, and no copy is in two of them, so none is left out either.
+pub proof fn ladder_is_whole(round: Round, a: Rung, b: Rung) {
+  require a < round.entries.size and b < round.entries.size
+
+  claim round.entries.size == round.experiment.copies
+  claim round.entries[a].holder < round.experiment.copies
+  claim if a != b { round.entries[a].holder != round.entries[b].holder }
+
+  undisturbed.holders_differ(round.experiment, round.number, a, b)
+}
+
+// No recorded swap is one-sided, and the next round finds each copy where it said it would go.
+pub proof fn swaps_are_whole(ledger: Ledger, number: Size, rung: Rung) {
+  require number < ledger.rounds.size and rung < ledger.experiment.copies
+
+  spec entries = ledger.rounds[number].entries
+  spec next = entries[rung].next_rung
+  claim next < entries.size and entries[next].next_rung == rung
+  claim if number + 1 < ledger.rounds.size {
+    ledger.rounds[number + 1].entries[next].holder == entries[rung].holder
+  }
+
+  undisturbed.swaps_are_mutual(ledger.experiment, number, rung)
+}
+
+// Any two ledgers of one experiment agree on every round that both have, however they were filled.
+pub proof fn ledgers_agree(a: Ledger, b: Ledger, number: Size) {
+  require a.experiment == b.experiment
+  require number < a.rounds.size and number < b.rounds.size
+
+  claim a.rounds[number].entries == b.rounds[number].entries
 }

@@ -2,9 +2,16 @@
 import ./experiment { CopyId, Experiment, Rung }
 import ./grid { Grid, Reading }
 import ./swap
+import ./undisturbed
 
 // What happened on one rung in one round.
 pub data Entry { holder: CopyId, reading: Reading, next_rung: Rung }
+
+pub spec fn Entry.is_undisturbed(self, experiment: Experiment, round: Size, rung: Rung) -> Bool {
+  @holder == undisturbed.holder(experiment, round, rung)
+    and @reading == undisturbed.reading(experiment, round, rung)
+    and @next_rung == undisturbed.next_rung(experiment, round, rung)
+}
 
 // What a copy tells its partner.
 pub type Offer {
@@ -13,9 +20,12 @@ pub type Offer {
   pub readonly rung: Rung,
   pub readonly energy: Int,
 }
+  claim @energy == undisturbed.reading(@experiment, @round, @rung).energy
 
 // The offer that was made on a rung, as its entry records it.
 pub fn Offer.recorded(experiment: Experiment, round: Size, rung: Rung, entry: Entry) -> Offer {
+  proved require entry.is_undisturbed(experiment, round, rung)
+
   Offer { experiment, round, rung, energy: entry.reading.energy }
 }
 
@@ -26,6 +36,7 @@ pub type Outcome {
   pub readonly rung: Rung,
   pub readonly entry: Entry,
 }
+  claim @entry.is_undisturbed(@experiment, @round, @rung)
 
 pub fn Outcome.offer(self) -> Offer { Offer.recorded(@experiment, @round, @rung, @entry) }
 
@@ -38,6 +49,13 @@ pub type Replica {
   reading: Reading?,  // none until it has swept in this round
   pub readonly last_outcome: Outcome?,
 }
+  claim @rung < @experiment.copies
+  claim @id == undisturbed.holder(@experiment, @round, @rung)
+  claim if @reading is some(reading) {
+    @grid == undisturbed.grid_after(@experiment, @round, @rung) and reading == @grid.reading()
+  } else {
+    @grid == undisturbed.grid_before(@experiment, @round, @rung)
+  }
 
 pub fn Replica.new(experiment: Experiment, id: CopyId) -> Replica {
   require id < experiment.copies
@@ -73,6 +91,7 @@ pub fn Replica.settle(edit self, offer: Offer) -> Outcome {
   entry = Entry { holder: @id, reading, next_rung }
   outcome = Outcome { experiment: @experiment, round: @round, rung: @rung, entry }
 
+  proof undisturbed.swaps_are_mutual(@experiment, @round, @rung)
   @round += 1
   @rung = next_rung
   @reading = none
