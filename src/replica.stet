@@ -29,6 +29,8 @@ pub fn Offer.recorded(experiment: Experiment, round: Size, rung: Rung, entry: En
   Offer { experiment, round, rung, energy: entry.reading.energy }
 }
 
+pub fn Offer.partner(self) -> Rung { swap.partner(@experiment, @round, @rung) }
+
 // What a copy reports once it has settled a round.
 pub type Outcome {
   pub readonly experiment: Experiment,

@@ -1,0 +1,147 @@
+// The rules that every worker follows. A worker takes an event and returns what to do about it.
+//
+// Partners settle a swap between themselves, and each copy goes on to sweep at its new temperature
+// at once. One worker, the keeper, collects the outcomes and announces the completed round, which
+// tells each copy where to find its next partner.
+import ./experiment { CopyId, Experiment, Rung }
+import ./ledger { Ledger, Round }
+import ./messages { Message, WorkerId }
+import ./replica { Offer, Outcome, Replica }
+
+pub type WorkerCount = Int where 1 <= it <= 1_000_000
+pub type RoundCount = Size where it >= 1
+
+// What every worker knows from the start.
+pub data Plan { experiment: Experiment, rounds: RoundCount, workers: WorkerCount }
+
+// One round's sweeps of one copy. A worker does one job at a time.
+pub data Job { id: CopyId, round: Size }
+
+pub type Event = started | finished(Job) | received(Message)
+pub type Action = send(WorkerId, Message) | begin(Job)
+
+const keeper = 0
+
+pub type Worker {
+  id: WorkerId,
+  plan: Plan,
+  pub readonly ledger: Ledger,
+  hosted: List<CopyId>,
+  replicas: Map<CopyId, Replica> = Map(),
+  offers: Map<(Size, Rung), Offer> = Map(),  // by round and rung, until that round is complete
+  is_busy: Bool = false,
+  actions: List<Action> = [],
+}
+
+pub fn Worker.new(id: WorkerId, plan: Plan) -> Worker {
+  var worker = Worker { id, plan, ledger: Ledger.new(plan.experiment), hosted: [] }
+  for hosted in id..plan.experiment.copies by plan.workers {
+    worker.hosted.push(hosted)
+    worker.replicas[hosted] = Replica.new(plan.experiment, hosted)
+  }
+
+  worker
+}
+
+pub fn Worker.is_done(self) -> Bool { @ledger.open_round() == @plan.rounds }
+
+pub fn Worker.handle(edit self, event: Event) -> List<Action> {
+  match event {
+    :started => {}
+    :finished(job) => @finish(job)
+    :received(message) => @receive(message)
+  }
+
+  if not @is_busy and @next_job() is some(job) {
+    @is_busy = true
+    @actions.push(:begin(job))
+  }
+
+  replace(edit @actions, [])
+}
+
+fn Worker.receive(edit self, message: Message) {
+  match message {
+    :offer(offer) => @consider(offer)
+    :outcome(outcome) => @collect(outcome)
+    :rounds(rounds) => @record(rounds)
+  }
+}
+
+// The copy that's furthest behind goes first, since the open round may be waiting for it.
+fn Worker.next_job(self) -> Job? {
+  due = @hosted.filter_map(id => {
+    replica = @replica(id)
+    if replica.has_swept() or replica.round == @plan.rounds { return none }
+    Job { id, round: replica.round }
+  })
+
+  due.min_by(job => job.round)
+}
+
+fn Worker.finish(edit self, job: Job) {
+  @is_busy = false
+  @replica(job.id).sweep()
+  @negotiate(job.id)
+}
+
+// Makes a copy's offer, if it has swept and the ledger says who its partner is.
+fn Worker.negotiate(edit self, id: CopyId) {
+  offer = @replica(id).offer() else return
+  if offer.round == @ledger.open_round() {
+    @send(@host(@ledger.holder(offer.partner())), :offer(offer))
+    @settle_if_offered(id)
+  }
+}
+
+// An offer can come before its partner has swept, or before this worker has heard that the last
+// round is complete. So it's kept.
+fn Worker.consider(edit self, offer: Offer) {
+  if offer.round < @ledger.open_round() { return }
+  @offers[(offer.round, offer.rung)] = offer
+
+  id = @ledger.holder(offer.partner())
+  if offer.round == @ledger.open_round() and @host(id) == @id { @settle_if_offered(id) }
+}
+
+fn Worker.settle_if_offered(edit self, id: CopyId) {
+  own = @replica(id).offer() else return
+  if own.round != @ledger.open_round() { return }
+  offer = @offers.get((own.round, own.partner())) else return
+  outcome = @replica(id).settle(offer)
+  @send(keeper, :outcome(outcome))
+}
+
+// The keeper records the round at once, so that it's ready for the next round's outcomes.
+fn Worker.collect(edit self, outcome: Outcome) {
+  round = @ledger.report(outcome) else return
+  @broadcast(:rounds([round]))
+  @record([round])
+}
+
+fn Worker.record(edit self, rounds: [Frozen<Round>]) {
+  var is_news = false
+  for round in rounds {
+    if @ledger.append(round) { is_news = true }
+  }
+
+  if not is_news { return }
+  open_round = @ledger.open_round()
+  @offers.retain((_, offer) => offer.round >= open_round)
+  for id in copy @hosted { @negotiate(id) }
+}
+
+fn Worker.host(self, id: CopyId) -> WorkerId { id % @plan.workers }
+
+fn Worker.replica(self, id: CopyId) -> edit Replica {
+  @replicas.get(id) else panic("a worker has a grid for each copy that it hosts")
+}
+
+// A worker talks to itself by messages too, so a partner on the same worker is no special case.
+fn Worker.send(edit self, to: WorkerId, take message: Message) { @actions.push(:send(to, message)) }
+
+fn Worker.broadcast(edit self, message: Message) {
+  for to in 0..@plan.workers {
+    if to != @id { @send(to, message) }
+  }
+}

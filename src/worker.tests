@@ -1,0 +1,56 @@
+import ./model { entries_of, plain_run }
+import ./samples { small_experiment }
+
+// Workers whose jobs and messages wait in one list, so that a test chooses what happens next.
+type Bench { workers: List<Worker>, pending: List<(WorkerId, Event)> }
+
+fn Bench.new(plan: Plan) -> Bench {
+  Bench {
+    workers: List.filled_by(plan.workers, id => Worker.new(id, plan)),
+    pending: List.filled_by(plan.workers, id => (id, Event.started)),
+  }
+}
+
+fn Bench.step(edit self, index: Size) {
+  (id, event) = @pending.remove(index)
+  for action in @workers[id].handle(event) {
+    @pending.push(match action {
+      :send(to, message) => (to, Event.received(message))
+      :begin(job) => (id, Event.finished(job))
+    })
+  }
+}
+
+// Runs until nothing is left but the events that `is_held` picks.
+fn Bench.run(edit self, is_held: fn(WorkerId, Event) -> Bool) {
+  while @pending.find_where(((id, event)) => not is_held(id, event)) is some(index) { @step(index) }
+}
+
+test "workers record the textbook run, in whatever order things happen" (
+  seed: u64,
+  order: List<u8>,
+) {
+  experiment = small_experiment(seed, 5)
+  var bench = Bench.new(Plan { experiment, rounds: 6, workers: each(1, 3) })
+  for pick in order {
+    if not bench.pending.is_empty() { bench.step(Int(pick) % bench.pending.size) }
+  }
+
+  bench.run((_, _) => false)
+  for worker in bench.workers { expect entries_of(worker.ledger) == plain_run(experiment, 6) }
+}
+
+test "a copy sweeps on after its swap, but half an exchange completes no round" {
+  var bench = Bench.new(Plan { experiment: small_experiment(copies: 2), rounds: 3, workers: 2 })
+  bench.run((id, event) => id == 1 and event is :received(:offer(_)))
+
+  expect bench.workers[0].replica(0).round == 1 and bench.workers[0].replica(0).has_swept()
+  expect bench.workers[1].replica(1).round == 0
+  expect bench.workers.all(worker => worker.ledger.rounds.is_empty())
+}
+
+test "the keeper is ready for the next round before it hears from itself" {
+  var bench = Bench.new(Plan { experiment: small_experiment(copies: 2), rounds: 3, workers: 2 })
+  bench.run((id, event) => id == 0 and event is :received(:rounds(_)))
+  expect bench.workers.all(worker => worker.is_done())
+}
