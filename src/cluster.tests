@@ -1,0 +1,31 @@
+import ./experiment { Experiment }
+import ./model { entries_of, plain_run }
+import ./samples { FewCopies, small_experiment }
+
+type FewWorkers = Int where 1 <= it <= 5
+
+// A job takes 100 microseconds, as does the quickest message.
+fn timed_plan(workers: Int, rounds: Int = 20) -> Plan {
+  Plan { experiment: Experiment { ..small_experiment(), side: 10, sweeps: 10 }, rounds, workers }
+}
+
+test "any number of workers records the textbook run" (
+  seed: u64,
+  copies: FewCopies,
+  workers: FewWorkers,
+  network: Conditions,
+) {
+  experiment = small_experiment(seed, copies)
+  done = run(Plan { experiment, rounds: 8, workers }, Scenario { network })
+  expect entries_of(done.ledger) == plain_run(experiment, 8)
+}
+
+test "one worker does the jobs one after another, with no network" {
+  done = run(timed_plan(1), Scenario {})
+  expect done.time == 8ms and done.jobs == [80] and done.messages == 0
+}
+
+test "four workers on a perfect network take a quarter of the time" {
+  done = run(timed_plan(4), Scenario { network: Conditions { latency: 0s } })
+  expect done.time == 2ms and done.jobs == [20, 20, 20, 20]
+}
