@@ -2,7 +2,7 @@
 import random
 import ./messages { WorkerId }
 
-pub type Latency = Duration where it >= 0s, "can't be negative"
+pub type Latency = Duration where it >= 0s
 
 pub data Conditions {
   seed: u64 = 1,

@@ -9,7 +9,7 @@ import ./messages { Message, WorkerId }
 import ./replica { Offer, Outcome, Replica }
 
 pub type WorkerCount = Int where 1 <= it <= 1_000_000
-pub type RoundCount = Size where it >= 1
+pub type RoundCount = Int where it >= 1
 
 // What every worker knows from the start.
 pub data Plan { experiment: Experiment, rounds: RoundCount, workers: WorkerCount }

@@ -1,0 +1,46 @@
+// The command line.
+import cli
+import ./cluster { Scenario }
+import ./experiment { CopyCount, Experiment, SweepCount, Temperature }
+import ./grid { Side }
+import ./network { Conditions, Latency }
+import ./worker { Plan, RoundCount, WorkerCount }
+
+// Runs copies of a magnetic grid at a ladder of temperatures, on simulated workers.
+// The results go to standard output, and an account of the workers to standard error.
+pub data Options {
+  seed: u64 = 1,               // decides every spin and every swap
+  side: Side = 16,             // the grid is N by N spins
+  copies: CopyCount = 8,       // how many copies, and so how many temperatures
+  coldest: Temperature = 1.8,  // the bottom of the ladder
+  hottest: Temperature = 3.0,  // the top of the ladder
+  rounds: RoundCount = 1000,   // how many rounds of sweeps and swaps
+  sweeps: SweepCount = 20,     // passes over a grid in each round
+  warmup: Size?,               // rounds to leave out of the averages, or else the first tenth
+  workers: WorkerCount = 4,    // how many workers, which are numbered from 0
+  latency: Latency = 100us,    // a message takes from one to two times this
+  network_seed: u64 = 1,       // decides what happens to each message
+}
+  where coldest < hottest, "--coldest has to be below --hottest",
+    (warmup else 0) < rounds, "--warmup has to be less than --rounds"
+
+pub Options is cli.Cli { coldest as "--coldest T", hottest as "--hottest T" }
+
+pub fn Options.warmup_rounds(self) -> Size { @warmup else @rounds / 10 }
+
+pub fn Options.plan(self) -> Plan {
+  experiment = Experiment {
+    seed: @seed,
+    side: @side,
+    sweeps: @sweeps,
+    copies: @copies,
+    coldest: @coldest,
+    hottest: @hottest,
+  }
+
+  Plan { experiment, rounds: @rounds, workers: @workers }
+}
+
+pub fn Options.scenario(self) -> Scenario {
+  Scenario { network: Conditions { seed: @network_seed, latency: @latency } }
+}
