@@ -12,7 +12,13 @@ fn main() -> u8 {
   options = cli.read<Options>("tempering") catch e { return cli.report(e) }
   run = cluster.run(options.plan(), options.scenario())
 
-  io.write_stdout(report.results(run.ledger, options.warmup_rounds())) catch e {
+  io.with_stdout(add => {
+    if options.csv {
+      report.write_csv(run.ledger, add)
+    } else {
+      add(report.results(run.ledger, options.warmup_rounds()))
+    }
+  }) catch e {
     return io.report(3, "tempering: the results are incomplete: {e}")
   }
 

@@ -32,3 +32,42 @@ test "an impossible experiment is refused" with scenarios {
     expect_refusal("--latency=-1ms", "--latency has to be a length of time")
   })
 }
+
+test "a short run, as tables and as CSV" with scenarios {
+  short = "--side 4 --copies 3 --sweeps 2 --rounds 4 --warmup 1"
+  with_tool(() => {
+    expect run_command(short).stdout == """
+      3 copies of a 4 x 4 grid, 4 rounds of 2 sweeps, seed 1
+
+      Measurements per spin, after 1 round of warm-up
+      rung  temperature   energy  magnetization  heat capacity  susceptibility  swaps up
+         0       1.8000  -1.7500         0.9167         0.6173          0.1235      100%
+         1       2.3238  -1.6667         0.6667         0.6584          1.5301       50%
+         2       3.0000  -0.9167         0.5417         0.0988          0.2407         -
+
+      Journeys, from ▁ (coldest) to █ (hottest)
+      copy  last rung  swaps  round trips  rung over time
+         0          2      2            0  ▁▅███
+         1          1      2            0  ▅▁▁▅▅
+         2          0      2            0  ██▅▁▁
+
+      """
+
+    expect run_command("{short} --csv").stdout == """
+      round,rung,temperature,copy,energy,magnetization,next_rung
+      0,0,1.800000,0,-8,6,1
+      0,1,2.323790,1,-32,16,0
+      0,2,3.000000,2,-12,-8,2
+      1,0,1.800000,1,-32,16,0
+      1,1,2.323790,0,-16,0,2
+      1,2,3.000000,2,-12,-10,1
+      2,0,1.800000,1,-20,12,1
+      2,1,2.323790,2,-32,-16,0
+      2,2,3.000000,0,-12,4,2
+      3,0,1.800000,2,-32,-16,0
+      3,1,2.323790,1,-32,16,1
+      3,2,3.000000,0,-20,12,2
+
+      """
+  })
+}

@@ -17,6 +17,7 @@ pub data Options {
   rounds: RoundCount = 1000,   // how many rounds of sweeps and swaps
   sweeps: SweepCount = 20,     // passes over a grid in each round
   warmup: Size?,               // rounds to leave out of the averages, or else the first tenth
+  csv: Bool,                   // print every round as CSV, in place of the tables
   workers: WorkerCount = 4,    // how many workers, which are numbered from 0
   latency: Latency = 100us,    // a message takes from one to two times this
   network_seed: u64 = 1,       // decides what happens to each message

@@ -1,7 +1,13 @@
 // The results as text. They're made from the ledger alone, so they say nothing about the workers.
+import io
 import unicode
+import ./experiment { Rung }
+import ./journeys { journeys }
 import ./ledger { Ledger }
 import ./measurements { Measurement }
+
+const journey_width = 48
+const bars: List<Text> = ["▁", "▂", "▃", "▄", "▅", "▆", "▇", "█"]
 
 pub fn results(ledger: Ledger, warmup: Size) -> Text {
   experiment = ledger.experiment
@@ -9,7 +15,7 @@ pub fn results(ledger: Ledger, warmup: Size) -> Text {
     + "{ledger.rounds.size.with_noun("round", "rounds")} of "
     + "{experiment.sweeps.with_noun("sweep", "sweeps")}, seed {experiment.seed}\n"
 
-  [heading, measurement_table(ledger, warmup)].join("\n")
+  [heading, measurement_table(ledger, warmup), journey_table(ledger)].join("\n")
 }
 
 fn measurement_table(ledger: Ledger, warmup: Size) -> Text {
@@ -40,4 +46,35 @@ fn measurement_table(ledger: Ledger, warmup: Size) -> Text {
 fn swap_rate(found: Measurement) -> Text {
   if found.swaps_offered == 0 { return "-" }
   "{(100.0 * F64(found.swaps_made) / F64(found.swaps_offered)).to_fixed(0)}%"
+}
+
+fn journey_table(ledger: Ledger) -> Text {
+  hottest = ledger.experiment.copies - 1
+  var rows: List<List<Text>> = [["copy", "last rung", "swaps", "round trips", "rung over time"]]
+  for id, journey in journeys(ledger) {
+    rows.push([
+      "{id}",
+      "{journey.rungs[ledger.rounds.size]}",
+      "{journey.swaps()}",
+      "{journey.round_trips(hottest)}",
+      journey.samples(journey_width).map(rung => bar(rung, hottest)).join(""),
+    ])
+  }
+
+  "Journeys, from ▁ (coldest) to █ (hottest)\n"
+    + unicode.format_table(rows, [:right, :right, :right, :right, :left])
+}
+
+fn bar(rung: Rung, hottest: Rung) -> Text { bars[(rung * (bars.size - 1) + hottest / 2) / hottest] }
+
+// The whole ledger, with a row for each rung in each round.
+pub fn write_csv(ledger: Ledger, add: fn([u8]) fails io.Error) {
+  add("round,rung,temperature,copy,energy,magnetization,next_rung\n")
+  for round in ledger.rounds {
+    for rung, entry in round.entries {
+      temperature = ledger.experiment.temperature(rung).to_fixed(6)
+      add("{round.number},{rung},{temperature},{entry.holder},")
+      add("{entry.reading.energy},{entry.reading.magnetization},{entry.next_rung}\n")
+    }
+  }
 }
