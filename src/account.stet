@@ -5,7 +5,7 @@ pub fn account(run: Run) -> Text {
   """
     Finished in {milliseconds(run.time)} of simulated time
     Jobs by worker: {run.jobs.map(count => "{count}").join(" ")}
-    Messages: {run.messages} sent
+    Messages: {run.traffic.sent} sent, {run.traffic.lost} lost, {run.traffic.duplicated} duplicated
     """
 }
 

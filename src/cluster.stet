@@ -1,7 +1,7 @@
 // Runs workers on simulated machines, joined by the simulated network.
 import ./ledger { Ledger }
 import ./messages { WorkerId }
-import ./network { Conditions, Network }
+import ./network { Conditions, Network, Traffic }
 import ./timeline { Timeline }
 import ./worker { Event, Plan, Worker }
 
@@ -15,7 +15,7 @@ pub data Run {
   ledger: Ledger,  // of the first worker to finish
   time: Duration,
   jobs: List<Int>,  // done by each worker
-  messages: Int,
+  traffic: Traffic,
 }
 
 type Machine { worker: Worker, jobs: Int = 0 }
@@ -23,6 +23,7 @@ type Happening = event(WorkerId, Event)
 
 type Cluster {
   plan: Plan,
+  heartbeat: Duration,
   machines: List<Machine>,
   network: Network,
   timeline: Timeline<Happening>,
@@ -31,7 +32,7 @@ type Cluster {
 pub fn run(plan: Plan, scenario: Scenario) -> Run {
   var cluster = Cluster.new(plan, scenario)
   loop {
-    happening = cluster.timeline.next() else panic("there's work to do until a worker is done")
+    happening = cluster.timeline.next() else panic("there's always another heartbeat")
     id = cluster.apply(happening)
     worker = cluster.machines[id].worker
     if worker.is_done() { return cluster.summary(worker.ledger) }
@@ -40,15 +41,17 @@ pub fn run(plan: Plan, scenario: Scenario) -> Run {
 
 fn Cluster.new(plan: Plan, scenario: Scenario) -> Cluster {
   var timeline = Timeline.new<Happening>()
-  for id in 0..plan.workers { timeline.add(0s, :event(id, :started)) }
+  for id in 0..plan.workers { timeline.add(0s, :event(id, :heartbeat)) }
 
   machines = List.filled_by(plan.workers, id => Machine { worker: Worker.new(id, plan) })
-  Cluster { plan, machines, network: Network.new(scenario.network), timeline }
+  heartbeat = scenario.network.heartbeat()
+  Cluster { plan, heartbeat, machines, network: Network.new(scenario.network), timeline }
 }
 
 // Returns the worker that it happened to.
 fn Cluster.apply(edit self, happening: Happening) -> WorkerId {
   :event(id, event) = happening
+  if event is :heartbeat { @timeline.add(@heartbeat, :event(id, :heartbeat)) }
   if event is :finished(_) { @machines[id].jobs += 1 }
   @deliver(id, event)
   id
@@ -57,7 +60,9 @@ fn Cluster.apply(edit self, happening: Happening) -> WorkerId {
 fn Cluster.deliver(edit self, id: WorkerId, event: Event) {
   for action in @machines[id].worker.handle(event) {
     match action {
-      :send(to, message) => @timeline.add(@network.carry(id, to), :event(to, :received(message)))
+      :send(to, message) => for delay in @network.carry(id, to) {
+        @timeline.add(delay, :event(to, :received(id, message)))
+      }
       :begin(job) => {
         length = @plan.experiment.updates_per_round().ceil_div(speed) * 1us
         @timeline.add(length, :event(id, :finished(job)))
@@ -71,6 +76,6 @@ fn Cluster.summary(self, ledger: Ledger) -> Run {
     ledger,
     time: @timeline.now,
     jobs: @machines.map(machine => machine.jobs),
-    messages: @network.sent,
+    traffic: @network.traffic,
   }
 }

@@ -9,7 +9,7 @@ fn timed_plan(workers: Int, rounds: Int = 20) -> Plan {
   Plan { experiment: Experiment { ..small_experiment(), side: 10, sweeps: 10 }, rounds, workers }
 }
 
-test "any number of workers records the textbook run" (
+test "any number of workers records the textbook run, on any network" (
   seed: u64,
   copies: FewCopies,
   workers: FewWorkers,
@@ -22,10 +22,16 @@ test "any number of workers records the textbook run" (
 
 test "one worker does the jobs one after another, with no network" {
   done = run(timed_plan(1), Scenario {})
-  expect done.time == 8ms and done.jobs == [80] and done.messages == 0
+  expect done.time == 8ms and done.jobs == [80] and done.traffic.sent == 0
 }
 
 test "four workers on a perfect network take a quarter of the time" {
   done = run(timed_plan(4), Scenario { network: Conditions { latency: 0s } })
   expect done.time == 2ms and done.jobs == [20, 20, 20, 20]
+}
+
+test "a lossy network costs time, and no work is done twice" {
+  done = run(timed_plan(4), Scenario { network: Conditions { loss: 30, duplicates: 30 } })
+  expect done.time > run(timed_plan(4), Scenario {}).time and done.jobs == [20, 20, 20, 20]
+  expect 25 <= 100 * done.traffic.lost / done.traffic.sent <= 35 and done.traffic.duplicated > 0
 }

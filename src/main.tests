@@ -8,7 +8,8 @@ fn with_tool(scene: fn()) { scenarios.run(main, autostart: false, scene) }
 test "the results depend on the seed, and not on the workers" with scenarios {
   with_tool(() => {
     alone = run_command("{small} --workers 1")
-    shared = run_command("{small} --workers 3 --latency 3ms --network-seed 9")
+    shared =
+      run_command("{small} --workers 3 --latency 3ms --loss 20 --duplicates 20 --network-seed 9")
     expect alone.exit_code == 0 and shared.exit_code == 0
     expect alone.stdout == shared.stdout and alone.stderr != shared.stderr
     expect run_command("{small} --seed 2").stdout.lines()[1..] != alone.stdout.lines()[1..]

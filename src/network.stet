@@ -1,23 +1,46 @@
-// The simulated network, which decides when a message arrives.
+// The simulated network, which decides whether a message arrives, how often and when.
 import random
 import ./messages { WorkerId }
 
 pub type Latency = Duration where it >= 0s
+pub type Loss = Int where 0 <= it < 100
+pub type Percent = Int where 0 <= it <= 100
 
 pub data Conditions {
   seed: u64 = 1,
   latency: Latency = 100us,  // A message takes from one to two times this, so some overtake others.
+  loss: Loss = 0,
+  duplicates: Percent = 0,
 }
 
-pub type Network { conditions: Conditions, rng: random.Rng, pub readonly sent: Int = 0 }
+// Several round trips, so that an answer can come before its question is repeated.
+pub fn Conditions.heartbeat(self) -> Duration { max(2ms, @latency * 10) }
+
+pub data Traffic { sent: Int = 0, lost: Int = 0, duplicated: Int = 0 }
+
+pub type Network { conditions: Conditions, rng: random.Rng, pub readonly traffic: Traffic }
 
 pub fn Network.new(conditions: Conditions) -> Network {
-  Network { conditions, rng: random.new(conditions.seed) }
+  Network { conditions, rng: random.new(conditions.seed), traffic: Traffic {} }
 }
 
-// Returns how long the message takes to arrive.
-pub fn Network.carry(edit self, from: WorkerId, to: WorkerId) -> Duration {
-  if from == to { return 0s }
-  @sent += 1
+// Returns the delay of each arrival of one message. What a worker sends itself is never lost.
+pub fn Network.carry(edit self, from: WorkerId, to: WorkerId) -> List<Duration> {
+  if from == to { return [0s] }
+
+  @traffic.sent += 1
+  if @happens(@conditions.loss) {
+    @traffic.lost += 1
+    return []
+  }
+
+  if not @happens(@conditions.duplicates) { return [@delay()] }
+  @traffic.duplicated += 1
+  [@delay(), @delay()]
+}
+
+fn Network.happens(edit self, chance: Percent) -> Bool { @rng.below(100) < chance }
+
+fn Network.delay(edit self) -> Duration {
   @conditions.latency + @rng.between(0, @conditions.latency.micros()) * 1us
 }

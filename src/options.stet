@@ -3,7 +3,7 @@ import cli
 import ./cluster { Scenario }
 import ./experiment { CopyCount, Experiment, SweepCount, Temperature }
 import ./grid { Side }
-import ./network { Conditions, Latency }
+import ./network { Conditions, Latency, Loss, Percent }
 import ./worker { Plan, RoundCount, WorkerCount }
 
 // Runs copies of a magnetic grid at a ladder of temperatures, on simulated workers.
@@ -20,6 +20,8 @@ pub data Options {
   csv: Bool,                   // print every round as CSV, in place of the tables
   workers: WorkerCount = 4,    // how many workers, which are numbered from 0
   latency: Latency = 100us,    // a message takes from one to two times this
+  loss: Loss = 0,              // the percentage of messages that are lost
+  duplicates: Percent = 0,     // the percentage that arrive twice
   network_seed: u64 = 1,       // decides what happens to each message
 }
   where coldest < hottest, "--coldest has to be below --hottest",
@@ -43,5 +45,12 @@ pub fn Options.plan(self) -> Plan {
 }
 
 pub fn Options.scenario(self) -> Scenario {
-  Scenario { network: Conditions { seed: @network_seed, latency: @latency } }
+  network = Conditions {
+    seed: @network_seed,
+    latency: @latency,
+    loss: @loss,
+    duplicates: @duplicates,
+  }
+
+  Scenario { network }
 }

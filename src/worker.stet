@@ -3,9 +3,13 @@
 // Partners settle a swap between themselves, and each copy goes on to sweep at its new temperature
 // at once. One worker, the keeper, collects the outcomes and announces the completed round, which
 // tells each copy where to find its next partner.
+//
+// Nothing is acknowledged. At each heartbeat a worker repeats what a stalled round may be missing,
+// and asks for what others have and it lacks.
 import ./experiment { CopyId, Experiment, Rung }
 import ./ledger { Ledger, Round }
-import ./messages { Message, WorkerId }
+import ./messages { Message, Status, WorkerId }
+import ./peers { Peers }
 import ./replica { Offer, Outcome, Replica }
 
 pub type WorkerCount = Int where 1 <= it <= 1_000_000
@@ -17,7 +21,7 @@ pub data Plan { experiment: Experiment, rounds: RoundCount, workers: WorkerCount
 // One round's sweeps of one copy. A worker does one job at a time.
 pub data Job { id: CopyId, round: Size }
 
-pub type Event = started | finished(Job) | received(Message)
+pub type Event = heartbeat | finished(Job) | received(from: WorkerId, Message)
 pub type Action = send(WorkerId, Message) | begin(Job)
 
 const keeper = 0
@@ -26,15 +30,18 @@ pub type Worker {
   id: WorkerId,
   plan: Plan,
   pub readonly ledger: Ledger,
+  peers: Peers,
   hosted: List<CopyId>,
   replicas: Map<CopyId, Replica> = Map(),
   offers: Map<(Size, Rung), Offer> = Map(),  // by round and rung, until that round is complete
+  round_at_last_beat: Size? = none,
   is_busy: Bool = false,
   actions: List<Action> = [],
 }
 
 pub fn Worker.new(id: WorkerId, plan: Plan) -> Worker {
-  var worker = Worker { id, plan, ledger: Ledger.new(plan.experiment), hosted: [] }
+  ledger = Ledger.new(plan.experiment)
+  var worker = Worker { id, plan, ledger, peers: Peers.new(plan.workers), hosted: [] }
   for hosted in id..plan.experiment.copies by plan.workers {
     worker.hosted.push(hosted)
     worker.replicas[hosted] = Replica.new(plan.experiment, hosted)
@@ -47,9 +54,9 @@ pub fn Worker.is_done(self) -> Bool { @ledger.open_round() == @plan.rounds }
 
 pub fn Worker.handle(edit self, event: Event) -> List<Action> {
   match event {
-    :started => {}
+    :heartbeat => @beat()
     :finished(job) => @finish(job)
-    :received(message) => @receive(message)
+    :received(from, message) => @receive(from, message)
   }
 
   if not @is_busy and @next_job() is some(job) {
@@ -60,12 +67,31 @@ pub fn Worker.handle(edit self, event: Event) -> List<Action> {
   replace(edit @actions, [])
 }
 
-fn Worker.receive(edit self, message: Message) {
+fn Worker.receive(edit self, from: WorkerId, message: Message) {
   match message {
     :offer(offer) => @consider(offer)
     :outcome(outcome) => @collect(outcome)
     :rounds(rounds) => @record(rounds)
+    :status(status) => @peers.hear(from, status)
+    :want_rounds(first) => if first < @ledger.open_round() {
+      @send(from, :rounds(copy @ledger.rounds[first..]))
+    }
   }
+}
+
+fn Worker.beat(edit self) {
+  open_round = @ledger.open_round()
+  @broadcast(:status(Frozen.of(Status { open_round })))
+
+  if @peers.furthest_past(open_round, status => status.open_round) is some(ahead) {
+    @send(ahead, :want_rounds(open_round))
+  }
+
+  if @round_at_last_beat == open_round {
+    for id in copy @hosted { @repeat(id) }
+  }
+
+  @round_at_last_beat = open_round
 }
 
 // The copy that's furthest behind goes first, since the open round may be waiting for it.
@@ -89,9 +115,24 @@ fn Worker.finish(edit self, job: Job) {
 fn Worker.negotiate(edit self, id: CopyId) {
   offer = @replica(id).offer() else return
   if offer.round == @ledger.open_round() {
-    @send(@host(@ledger.holder(offer.partner())), :offer(offer))
+    @send_offer(offer)
     @settle_if_offered(id)
   }
+}
+
+// Says again all that a copy has said in the open round. A copy that has settled and moved on still
+// repeats its offer, since its partner may never have got it.
+fn Worker.repeat(edit self, id: CopyId) {
+  if @replica(id).last_outcome is some(outcome) and outcome.round == @ledger.open_round() {
+    @send_offer(outcome.offer())
+    @send(keeper, :outcome(outcome))
+  } else {
+    @negotiate(id)
+  }
+}
+
+fn Worker.send_offer(edit self, offer: Offer) {
+  @send(@host(@ledger.holder(offer.partner())), :offer(offer))
 }
 
 // An offer can come before its partner has swept, or before this worker has heard that the last

@@ -7,7 +7,7 @@ type Bench { workers: List<Worker>, pending: List<(WorkerId, Event)> }
 fn Bench.new(plan: Plan) -> Bench {
   Bench {
     workers: List.filled_by(plan.workers, id => Worker.new(id, plan)),
-    pending: List.filled_by(plan.workers, id => (id, Event.started)),
+    pending: List.filled_by(plan.workers, id => (id, Event.heartbeat)),
   }
 }
 
@@ -15,7 +15,7 @@ fn Bench.step(edit self, index: Size) {
   (id, event) = @pending.remove(index)
   for action in @workers[id].handle(event) {
     @pending.push(match action {
-      :send(to, message) => (to, Event.received(message))
+      :send(to, message) => (to, Event.received(id, message))
       :begin(job) => (id, Event.finished(job))
     })
   }
@@ -42,7 +42,7 @@ test "workers record the textbook run, in whatever order things happen" (
 
 test "a copy sweeps on after its swap, but half an exchange completes no round" {
   var bench = Bench.new(Plan { experiment: small_experiment(copies: 2), rounds: 3, workers: 2 })
-  bench.run((id, event) => id == 1 and event is :received(:offer(_)))
+  bench.run((id, event) => id == 1 and event is :received(_, :offer(_)))
 
   expect bench.workers[0].replica(0).round == 1 and bench.workers[0].replica(0).has_swept()
   expect bench.workers[1].replica(1).round == 0
@@ -51,6 +51,29 @@ test "a copy sweeps on after its swap, but half an exchange completes no round" 
 
 test "the keeper is ready for the next round before it hears from itself" {
   var bench = Bench.new(Plan { experiment: small_experiment(copies: 2), rounds: 3, workers: 2 })
-  bench.run((id, event) => id == 0 and event is :received(:rounds(_)))
+  bench.run((id, event) => id == 0 and event is :received(_, :rounds(_)))
   expect bench.workers.all(worker => worker.is_done())
+}
+
+// Gives every worker some heartbeats, and after each, runs until there's nothing left to do.
+fn Bench.beat(edit self, times: Int) {
+  for _ in 0..times {
+    for id in 0..@workers.size { @pending.push((id, :heartbeat)) }
+    @run((_, _) => false)
+  }
+}
+
+test "an exchange is finished whichever message it loses" {
+  experiment = small_experiment(copies: 3)
+  var bench = Bench.new(Plan { experiment, rounds: 3, workers: 3 })
+  for _ in 0..each(0..50) {
+    if not bench.pending.is_empty() { bench.step(0) }
+  }
+
+  if bench.pending.find_where(((_, event)) => event is :received(_, _)) is some(lost) {
+    bench.pending.remove(lost)
+  }
+
+  bench.beat(4)
+  for worker in bench.workers { expect entries_of(worker.ledger) == plain_run(experiment, 3) }
 }
