@@ -1,0 +1,80 @@
+// Which worker hosts which copy.
+import ./messages { WorkerId }
+
+// How many microseconds a worker takes to sweep one copy for one round.
+pub type JobTime = Int where it >= 1
+
+// A worker that seems to be up.
+pub data Candidate { id: WorkerId, job_time: JobTime }
+
+pub data Placement {
+  version: Size,
+  hosts: List<WorkerId>,  // for each copy
+}
+
+// Nobody knows any speeds at the start, so the copies are dealt out like cards.
+pub fn Placement.first(copies: Size, workers: Size) -> Placement {
+  Placement { version: 0, hosts: List.filled_by(copies, id => id % workers) }
+}
+
+// Two keepers may each make the next version. Their hosts break the tie, so everyone picks the
+// same.
+pub fn Placement.supersedes(self, other: Placement) -> Bool {
+  if @version != other.version { @version > other.version } else { @hosts > other.hosts }
+}
+
+pub spec fn load(hosts: [WorkerId], worker: Candidate) -> Int {
+  hosts.count(host => host == worker.id)
+}
+
+// Gives each copy whose host is gone to the worker that would finish it soonest, and then relieves
+// the last worker to finish for as long as that helps. Other copies stay, since grids are costly to
+// move.
+pub fn rebalanced(current: [WorkerId], candidates: [Candidate]) -> List<WorkerId> {
+  require not candidates.is_empty()
+
+  claim result.size == current.size
+  claim every host in result { candidates.any(worker => worker.id == host) }
+
+  // Nobody would finish one more copy sooner than anybody finishes what they have.
+  claim every a in candidates {
+    every b in candidates {
+      load(result, a) * a.job_time <= (load(result, b) + 1) * b.job_time
+    }
+  }
+
+  // A slower worker never has more copies than a faster one.
+  claim every a in candidates {
+    every b in candidates {
+      if a.job_time > b.job_time { load(result, a) <= load(result, b) }
+    }
+  }
+
+  var hosts = copy current
+  for id in 0..hosts.size {
+    if not candidates.any(worker => worker.id == hosts[id]) {
+      hosts[id] = soonest_with_one_more(hosts, candidates).id
+    }
+  }
+
+  loop {
+    giver = candidates.max_by(worker => finish_time(hosts, worker, 0)) else panic("there's one")
+    taker = soonest_with_one_more(hosts, candidates)
+    prove every a in candidates { finish_time(hosts, a, 0) <= finish_time(hosts, giver, 0) }
+    prove every b in candidates { finish_time(hosts, taker, 1) <= finish_time(hosts, b, 1) }
+    if finish_time(hosts, giver, 0) <= finish_time(hosts, taker, 1) { return hosts }
+
+    id = hosts.find(giver.id) else panic("the last to finish has a copy")
+    hosts[id] = taker.id
+  }
+}
+
+fn soonest_with_one_more(hosts: [WorkerId], candidates: [Candidate]) -> Candidate {
+  candidates.min_by(worker => finish_time(hosts, worker, 1)) else panic("there's one")
+}
+
+fn finish_time(hosts: [WorkerId], worker: Candidate, extra: u8) -> i128 {
+  claim result == (load(hosts, worker) + extra) * worker.job_time
+
+  i128(hosts.count(host => host == worker.id) + extra) * worker.job_time
+}
