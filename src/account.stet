@@ -1,12 +1,26 @@
 // How the run went for the workers, as text.
-import ./cluster { Run }
+import ./cluster { News, Run }
 
 pub fn account(run: Run) -> Text {
-  """
-    Finished in {milliseconds(run.time)} of simulated time
-    Jobs by worker: {run.jobs.map(count => "{count}").join(" ")}
-    Messages: {run.traffic.sent} sent, {run.traffic.lost} lost, {run.traffic.duplicated} duplicated
-    """
+  var lines = run.log.map(entry => {
+    "{milliseconds(entry.at).pad_start(12)}  worker {entry.worker} {describe(entry.news)}"
+  })
+
+  traffic = run.traffic
+  needed = run.ledger.rounds.size * run.ledger.experiment.copies
+  lines.push("Finished in {milliseconds(run.time)} of simulated time")
+  lines.push("Jobs by worker: {spaced(run.jobs)} ({run.jobs.sum() - needed} done again)")
+  lines.push("Messages: {traffic.sent} sent, {traffic.lost} lost, {traffic.duplicated} duplicated")
+  lines.join("\n")
 }
 
+fn describe(news: News) -> Text {
+  match news {
+    :changed_speed(speed) => "runs at speed {speed}"
+    :placed(placement) =>
+      "places the copies on workers {spaced(placement.hosts.map(id => Int(id)))}"
+  }
+}
+
+fn spaced(numbers: [Int]) -> Text { numbers.map(number => "{number}").join(" ") }
 fn milliseconds(time: Duration) -> Text { "{time.ms()}.{(time.micros() % 1000).zero_pad(3)} ms" }

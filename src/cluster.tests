@@ -35,3 +35,31 @@ test "a lossy network costs time, and no work is done twice" {
   expect done.time > run(timed_plan(4), Scenario {}).time and done.jobs == [20, 20, 20, 20]
   expect 25 <= 100 * done.traffic.lost / done.traffic.sent <= 35 and done.traffic.duplicated > 0
 }
+
+fn placements(done: Run) -> List<List<WorkerId>> {
+  done.log.filter_map(entry => if entry.news is :placed(placement) {
+    placement.hosts
+  } else {
+    none
+  })
+}
+
+test "a fast worker gets more copies, and gives them back when it slows down" {
+  plan = timed_plan(2, rounds: 400)
+  speed_changes: List<SpeedChange> = [
+    SpeedChange { worker: 1, speed: 30 },
+    SpeedChange { worker: 1, speed: 10, at: 30ms },
+  ]
+
+  done = run(plan, Scenario { speed_changes })
+  expect placements(done) == [[1, 1, 0, 1], [0, 1, 0, 1]]
+  expect entries_of(done.ledger) == plain_run(plan.experiment, 400)
+}
+
+test "a very slow worker doesn't hold the others back" {
+  plan = timed_plan(4, rounds: 200)
+  done = run(plan, Scenario { speed_changes: [SpeedChange { worker: 3, speed: 1 }] })
+
+  // Waiting for its jobs would take 200 ms.
+  expect done.time < 100ms and done.jobs[3] <= 3
+}

@@ -8,8 +8,9 @@ fn with_tool(scene: fn()) { scenarios.run(main, autostart: false, scene) }
 test "the results depend on the seed, and not on the workers" with scenarios {
   with_tool(() => {
     alone = run_command("{small} --workers 1")
-    shared =
-      run_command("{small} --workers 3 --latency 3ms --loss 20 --duplicates 20 --network-seed 9")
+    shared = run_command(
+      "{small} --workers 3 --speed 1=1 --latency 3ms --loss 20 --duplicates 20 --network-seed 9"
+    )
     expect alone.exit_code == 0 and shared.exit_code == 0
     expect alone.stdout == shared.stdout and alone.stderr != shared.stderr
     expect run_command("{small} --seed 2").stdout.lines()[1..] != alone.stdout.lines()[1..]
@@ -30,6 +31,8 @@ test "an impossible experiment is refused" with scenarios {
     expect_refusal("--coldest 0", "--coldest")
     expect_refusal("--coldest 3", "--coldest has to be below --hottest")
     expect_refusal("--warmup 1000", "--warmup has to be less than --rounds")
+    expect_refusal("--speed 4=20", "--speed names a worker that doesn't exist")
+    expect_refusal("--speed 1=0", "2=40@300ms")
     expect_refusal("--latency=-1ms", "--latency has to be a length of time")
   })
 }

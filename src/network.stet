@@ -1,6 +1,6 @@
 // The simulated network, which decides whether a message arrives, how often and when.
 import random
-import ./messages { WorkerId }
+import ./placement { WorkerId }
 
 pub type Latency = Duration where it >= 0s
 pub type Loss = Int where 0 <= it < 100

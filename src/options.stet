@@ -3,6 +3,7 @@ import cli
 import ./cluster { Scenario }
 import ./experiment { CopyCount, Experiment, SweepCount, Temperature }
 import ./grid { Side }
+import ./incidents { SpeedChange }
 import ./network { Conditions, Latency, Loss, Percent }
 import ./worker { Plan, RoundCount, WorkerCount }
 
@@ -19,15 +20,19 @@ pub data Options {
   warmup: Size?,               // rounds to leave out of the averages, or else the first tenth
   csv: Bool,                   // print every round as CSV, in place of the tables
   workers: WorkerCount = 4,    // how many workers, which are numbered from 0
+  speed: List<SpeedChange>,    // a worker's spins per microsecond, in place of 10
   latency: Latency = 100us,    // a message takes from one to two times this
   loss: Loss = 0,              // the percentage of messages that are lost
   duplicates: Percent = 0,     // the percentage that arrive twice
   network_seed: u64 = 1,       // decides what happens to each message
 }
   where coldest < hottest, "--coldest has to be below --hottest",
-    (warmup else 0) < rounds, "--warmup has to be less than --rounds"
+    (warmup else 0) < rounds, "--warmup has to be less than --rounds",
+    speed.all(change => change.worker < workers), "--speed names a worker that doesn't exist"
 
-pub Options is cli.Cli { coldest as "--coldest T", hottest as "--hottest T" }
+pub Options is cli.Cli {
+  coldest as "--coldest T", hottest as "--hottest T", speed as "--speed W=N[@TIME]"
+}
 
 pub fn Options.warmup_rounds(self) -> Size { @warmup else @rounds / 10 }
 
@@ -52,5 +57,5 @@ pub fn Options.scenario(self) -> Scenario {
     duplicates: @duplicates,
   }
 
-  Scenario { network }
+  Scenario { network, speed_changes: @speed }
 }

@@ -1,5 +1,6 @@
 // What one worker knows of all the workers, from their heartbeats.
-import ./messages { Status, WorkerId }
+import ./messages { Status }
+import ./placement { Candidate, WorkerId }
 
 type Peer { status: Frozen<Status>? = none }
 
@@ -9,6 +10,16 @@ pub fn Peers.new(count: Size) -> Peers { Peers { peers: List.filled(count, Peer 
 
 pub fn Peers.hear(edit self, from: WorkerId, status: Frozen<Status>) {
   @peers[from].status = status
+}
+
+// Returns none until every worker has told its speed.
+pub fn Peers.candidates(self) -> List<Candidate>? {
+  var candidates = List<Candidate>()
+  for id, peer in @peers {
+    candidates.push(Candidate { id, job_time: (try peer.status).job_time })
+  }
+
+  candidates
 }
 
 // Finds the worker that has got furthest by some measure, if that's further than `own`.

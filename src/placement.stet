@@ -1,5 +1,6 @@
 // Which worker hosts which copy.
-import ./messages { WorkerId }
+
+pub type WorkerId = Size
 
 // How many microseconds a worker takes to sweep one copy for one round.
 pub type JobTime = Int where it >= 1

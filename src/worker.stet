@@ -8,8 +8,9 @@
 // and asks for what others have and it lacks.
 import ./experiment { CopyId, Experiment, Rung }
 import ./ledger { Ledger, Round }
-import ./messages { Message, Status, WorkerId }
+import ./messages { Message, Status }
 import ./peers { Peers }
+import ./placement { JobTime, Placement, WorkerId, rebalanced }
 import ./replica { Offer, Outcome, Replica }
 
 pub type WorkerCount = Int where 1 <= it <= 1_000_000
@@ -21,8 +22,15 @@ pub data Plan { experiment: Experiment, rounds: RoundCount, workers: WorkerCount
 // One round's sweeps of one copy. A worker does one job at a time.
 pub data Job { id: CopyId, round: Size }
 
-pub type Event = heartbeat | finished(Job) | received(from: WorkerId, Message)
-pub type Action = send(WorkerId, Message) | begin(Job)
+pub type Event =
+  | heartbeat(JobTime)  // with the machine's present speed
+  | finished(Job)
+  | received(from: WorkerId, Message)
+
+pub type Action =
+  | send(WorkerId, Message)
+  | begin(Job)
+  | log(Placement)  // one that this worker has made, for people to read
 
 const keeper = 0
 
@@ -31,8 +39,9 @@ pub type Worker {
   plan: Plan,
   pub readonly ledger: Ledger,
   peers: Peers,
-  hosted: List<CopyId>,
-  replicas: Map<CopyId, Replica> = Map(),
+  placement: Placement,
+  hosted: List<CopyId> = [],
+  replicas: Map<CopyId, Replica> = Map(),    // including those that it no longer hosts
   offers: Map<(Size, Rung), Offer> = Map(),  // by round and rung, until that round is complete
   round_at_last_beat: Size? = none,
   is_busy: Bool = false,
@@ -40,13 +49,15 @@ pub type Worker {
 }
 
 pub fn Worker.new(id: WorkerId, plan: Plan) -> Worker {
-  ledger = Ledger.new(plan.experiment)
-  var worker = Worker { id, plan, ledger, peers: Peers.new(plan.workers), hosted: [] }
-  for hosted in id..plan.experiment.copies by plan.workers {
-    worker.hosted.push(hosted)
-    worker.replicas[hosted] = Replica.new(plan.experiment, hosted)
+  var worker = Worker {
+    id,
+    plan,
+    ledger: Ledger.new(plan.experiment),
+    peers: Peers.new(plan.workers),
+    placement: Placement.first(plan.experiment.copies, plan.workers),
   }
 
+  worker.take_up_copies()
   worker
 }
 
@@ -54,7 +65,7 @@ pub fn Worker.is_done(self) -> Bool { @ledger.open_round() == @plan.rounds }
 
 pub fn Worker.handle(edit self, event: Event) -> List<Action> {
   match event {
-    :heartbeat => @beat()
+    :heartbeat(job_time) => @beat(job_time)
     :finished(job) => @finish(job)
     :received(from, message) => @receive(from, message)
   }
@@ -72,18 +83,25 @@ fn Worker.receive(edit self, from: WorkerId, message: Message) {
     :offer(offer) => @consider(offer)
     :outcome(outcome) => @collect(outcome)
     :rounds(rounds) => @record(rounds)
-    :status(status) => @peers.hear(from, status)
+    :status(status) => {
+      @peers.hear(from, status)
+      @adopt(status.placement)
+    }
     :want_rounds(first) => if first < @ledger.open_round() {
       @send(from, :rounds(copy @ledger.rounds[first..]))
     }
   }
 }
 
-fn Worker.beat(edit self) {
-  open_round = @ledger.open_round()
-  @broadcast(:status(Frozen.of(Status { open_round })))
+fn Worker.beat(edit self, job_time: JobTime) {
+  if @id == keeper { @rebalance() }
 
-  if @peers.furthest_past(open_round, status => status.open_round) is some(ahead) {
+  open_round = @ledger.open_round()
+  status = Message.status(Frozen.of(Status { open_round, job_time, placement: @placement }))
+  @send(@id, status)
+  @broadcast(status)
+
+  if @peers.furthest_past(open_round, peer => peer.open_round) is some(ahead) {
     @send(ahead, :want_rounds(open_round))
   }
 
@@ -92,6 +110,34 @@ fn Worker.beat(edit self) {
   }
 
   @round_at_last_beat = open_round
+}
+
+fn Worker.rebalance(edit self) {
+  candidates = @peers.candidates() else return
+  hosts = rebalanced(@placement.hosts, candidates)
+  if hosts == @placement.hosts { return }
+
+  next = Placement { version: @placement.version + 1, hosts }
+  @actions.push(:log(next))
+  @adopt(next)
+}
+
+// Nobody has to agree to a placement. Two hosts of one copy just do the same work twice.
+fn Worker.adopt(edit self, newer: Placement) {
+  if not newer.supersedes(@placement) { return }
+  @placement = newer
+  @take_up_copies()
+  for id in copy @hosted { @negotiate(id) }
+}
+
+// A copy that this worker has never had starts from the seed, and replays the ledger.
+fn Worker.take_up_copies(edit self) {
+  @hosted.clear()
+  for id, host in @placement.hosts {
+    if host != @id { continue }
+    @hosted.push(id)
+    if not @replicas.has(id) { @replicas[id] = Replica.new(@plan.experiment, id) }
+  }
 }
 
 // The copy that's furthest behind goes first, since the open round may be waiting for it.
@@ -111,10 +157,13 @@ fn Worker.finish(edit self, job: Job) {
   @negotiate(job.id)
 }
 
-// Makes a copy's offer, if it has swept and the ledger says who its partner is.
+// Makes a copy's offer, if it has swept and the ledger says who its partner is. If that round
+// is complete already, the copy is replaying it, and the ledger has its partner's offer.
 fn Worker.negotiate(edit self, id: CopyId) {
   offer = @replica(id).offer() else return
-  if offer.round == @ledger.open_round() {
+  if offer.round < @ledger.open_round() {
+    _ = @replica(id).settle(@ledger.offer(offer.round, offer.partner()))
+  } else if offer.round == @ledger.open_round() {
     @send_offer(offer)
     @settle_if_offered(id)
   }
@@ -172,7 +221,7 @@ fn Worker.record(edit self, rounds: [Frozen<Round>]) {
   for id in copy @hosted { @negotiate(id) }
 }
 
-fn Worker.host(self, id: CopyId) -> WorkerId { id % @plan.workers }
+fn Worker.host(self, id: CopyId) -> WorkerId { @placement.hosts[id] }
 
 fn Worker.replica(self, id: CopyId) -> edit Replica {
   @replicas.get(id) else panic("a worker has a grid for each copy that it hosts")

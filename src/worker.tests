@@ -7,17 +7,18 @@ type Bench { workers: List<Worker>, pending: List<(WorkerId, Event)> }
 fn Bench.new(plan: Plan) -> Bench {
   Bench {
     workers: List.filled_by(plan.workers, id => Worker.new(id, plan)),
-    pending: List.filled_by(plan.workers, id => (id, Event.heartbeat)),
+    pending: List.filled_by(plan.workers, id => (id, Event.heartbeat(1))),
   }
 }
 
 fn Bench.step(edit self, index: Size) {
   (id, event) = @pending.remove(index)
   for action in @workers[id].handle(event) {
-    @pending.push(match action {
-      :send(to, message) => (to, Event.received(id, message))
-      :begin(job) => (id, Event.finished(job))
-    })
+    match action {
+      :send(to, message) => @pending.push((to, :received(id, message)))
+      :begin(job) => @pending.push((id, :finished(job)))
+      :log(_) => {}
+    }
   }
 }
 
@@ -58,7 +59,7 @@ test "the keeper is ready for the next round before it hears from itself" {
 // Gives every worker some heartbeats, and after each, runs until there's nothing left to do.
 fn Bench.beat(edit self, times: Int) {
   for _ in 0..times {
-    for id in 0..@workers.size { @pending.push((id, :heartbeat)) }
+    for id in 0..@workers.size { @pending.push((id, :heartbeat(1))) }
     @run((_, _) => false)
   }
 }
