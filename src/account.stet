@@ -17,6 +17,8 @@ pub fn account(run: Run) -> Text {
 fn describe(news: News) -> Text {
   match news {
     :changed_speed(speed) => "runs at speed {speed}"
+    :crashed => "crashes"
+    :restarted => "restarts"
     :placed(placement) =>
       "places the copies on workers {spaced(placement.hosts.map(id => Int(id)))}"
   }

@@ -1,17 +1,25 @@
 // Runs workers on simulated machines, joined by the simulated network.
-import ./incidents { Speed, SpeedChange }
+import ./incidents { Outage, Speed, SpeedChange }
 import ./ledger { Ledger }
+import ./messages { Message }
 import ./network { Conditions, Network, Traffic }
 import ./placement { JobTime, Placement, WorkerId }
 import ./timeline { Timeline }
-import ./worker { Event, Plan, Worker }
+import ./worker { Event, Job, Plan, Worker }
 
 const usual_speed = 10
 
 // All that can change the running time.
-pub data Scenario { network: Conditions = Conditions {}, speed_changes: List<SpeedChange> = [] }
+pub data Scenario {
+  network: Conditions = Conditions {},
+  speed_changes: List<SpeedChange> = [],
+  crashes: List<Outage> = [],
+}
 
-pub type News = changed_speed(Speed) | placed(Placement)
+// Every worker crashed for good before the last round.
+pub data NobodyLeft {}
+
+pub type News = changed_speed(Speed) | crashed | restarted | placed(Placement)
 pub data LogEntry { at: Duration, worker: WorkerId, news: News }
 
 pub data Run {
@@ -22,8 +30,20 @@ pub data Run {
   traffic: Traffic,
 }
 
-type Machine { worker: Worker, speed: Speed = usual_speed, jobs: Int = 0 }
-type Happening = heartbeat | event(Event) | change_speed(Speed)
+type Machine {
+  worker: Worker?,    // none while it's down
+  outages: Size = 0,  // They may overlap, and it's down until the last one ends.
+  speed: Speed = usual_speed,
+  jobs: Int = 0,
+}
+
+type Happening =
+  | heartbeat
+  | job_ends(Job)
+  | arrival(from: WorkerId, Message)
+  | change_speed(Speed)
+  | outage_begins
+  | outage_ends
 
 type Cluster {
   plan: Plan,
@@ -37,10 +57,11 @@ type Cluster {
 pub fn run(plan: Plan, scenario: Scenario) -> Run {
   var cluster = Cluster.new(plan, scenario)
   loop {
-    (id, happening) = cluster.timeline.next() else panic("there's always another heartbeat")
+    (id, happening) = cluster.timeline.next() else fail NobodyLeft {}
     cluster.apply(id, happening)
-    worker = cluster.machines[id].worker
-    if worker.is_done() { return cluster.summary(worker.ledger) }
+    if cluster.machines[id].worker is some(worker) and worker.is_done() {
+      return cluster.summary(worker.ledger)
+    }
   }
 }
 
@@ -48,6 +69,13 @@ fn Cluster.new(plan: Plan, scenario: Scenario) -> Cluster {
   var timeline = Timeline.new<(WorkerId, Happening)>()
   for change in scenario.speed_changes {
     timeline.add(change.at, (change.worker, :change_speed(change.speed)))
+  }
+
+  for crash in scenario.crashes {
+    for id in crash.workers {
+      timeline.add(crash.from, (id, :outage_begins))
+      if crash.until is some(end) { timeline.add(end, (id, :outage_ends)) }
+    }
   }
 
   for id in 0..plan.workers { timeline.add(0s, (id, :heartbeat)) }
@@ -63,24 +91,47 @@ fn Cluster.apply(edit self, id: WorkerId, happening: Happening) {
       @timeline.add(@heartbeat, (id, :heartbeat))
       @deliver(id, :heartbeat(@job_time(id)))
     }
-    :event(event) => {
-      if event is :finished(_) { @machines[id].jobs += 1 }
-      @deliver(id, event)
+    :job_ends(job) => {
+      @machines[id].jobs += 1
+      @deliver(id, :finished(job))
     }
+    :arrival(from, message) => @deliver(id, :received(from, message))
     :change_speed(speed) => {
       @machines[id].speed = speed
       @note(id, :changed_speed(speed))
     }
+    :outage_begins => {
+      @machines[id].outages += 1
+      if @machines[id].outages == 1 { @crash(id) }
+    }
+    :outage_ends => {
+      @machines[id].outages -= 1
+      if @machines[id].outages == 0 { @restart(id) }
+    }
   }
 }
 
+// The job in hand is lost with everything else. Messages that are on their way stay so.
+fn Cluster.crash(edit self, id: WorkerId) {
+  @machines[id].worker = none
+  @timeline.cancel(((target, due)) => target == id and due is :heartbeat | :job_ends(_))
+  @note(id, :crashed)
+}
+
+fn Cluster.restart(edit self, id: WorkerId) {
+  @machines[id].worker = Worker.new(id, @plan)
+  @timeline.add(0s, (id, :heartbeat))
+  @note(id, :restarted)
+}
+
 fn Cluster.deliver(edit self, id: WorkerId, event: Event) {
-  for action in @machines[id].worker.handle(event) {
+  edit worker = @machines[id].worker else return
+  for action in worker.handle(event) {
     match action {
       :send(to, message) => for delay in @network.carry(id, to) {
-        @timeline.add(delay, (to, :event(:received(id, message))))
+        @timeline.add(delay, (to, :arrival(id, message)))
       }
-      :begin(job) => @timeline.add(@job_time(id) * 1us, (id, :event(:finished(job))))
+      :begin(job) => @timeline.add(@job_time(id) * 1us, (id, :job_ends(job)))
       :log(placement) => @note(id, :placed(placement))
     }
   }

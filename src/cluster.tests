@@ -1,4 +1,5 @@
 import ./experiment { Experiment }
+import ./incidents { Outage }
 import ./model { entries_of, plain_run }
 import ./samples { FewCopies, small_experiment }
 
@@ -62,4 +63,39 @@ test "a very slow worker doesn't hold the others back" {
 
   // Waiting for its jobs would take 200 ms.
   expect done.time < 100ms and done.jobs[3] <= 3
+}
+
+test "the others take over from a crashed keeper, and it gets copies again when it's back" {
+  plan = timed_plan(2, rounds: 300)
+  done = run(plan, Scenario { crashes: [Outage { workers: [0], from: 5ms, until: 40ms }] })
+  expect placements(done) == [[1, 1, 1, 1], [0, 0, 1, 1]]
+  expect entries_of(done.ledger) == plain_run(plan.experiment, 300)
+}
+
+test "a crash at any moment of an exchange leaves the record as it would have been" {
+  plan = Plan { experiment: small_experiment(), rounds: 4, workers: 3 }
+  from = each(0..40) * 25us
+  until = if each(false, true) { from + 50us } else { 1h }
+  done = run(plan, Scenario { crashes: [Outage { workers: [each(0..3)], from, until }] })
+  expect entries_of(done.ledger) == plain_run(plan.experiment, 4)
+}
+
+test "if all crash, one that comes back starts again, once all of its outages are over" {
+  crashes: List<Outage> = [
+    Outage { workers: [0], from: 3ms, until: 1h },
+    Outage { workers: [0], from: 4ms, until: 5ms },
+  ]
+
+  expect run(timed_plan(1), Scenario { crashes }).time == 1h + 8ms
+}
+
+test "if all crash for good, the run fails" {
+  crashes: List<Outage> = [Outage { workers: [0, 1], from: each(0s, 1ms) }]
+  expect run(timed_plan(2), Scenario { crashes }) fails NobodyLeft {}
+}
+
+test "if every message is lost, a worker finishes alone" {
+  plan = timed_plan(3)
+  done = run(plan, Scenario { network: Conditions { loss: 100 } })
+  expect entries_of(done.ledger) == plain_run(plan.experiment, 20)
 }

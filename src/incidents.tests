@@ -7,3 +7,11 @@ test "a speed change is read, or refused" {
 test "a speed change reads back" (change: SpeedChange) {
   expect SpeedChange.read("{change}") == change
 }
+
+test "an outage is read, or refused" {
+  expect Outage.read("1@0s") == Outage { workers: [1], from: 0s }
+  expect Outage.read("0,2@0.5s..1.5s") == Outage { workers: [0, 2], from: 500ms, until: 1500ms }
+  expect Outage.read(each("", "1", "@1s", "1,@1s", "1@", "1@1s..", "1@2s..1s", "1@1s..1s")) is none
+}
+
+test "an outage reads back" (outage: Outage) { expect Outage.read("{outage}") == outage }

@@ -1,6 +1,7 @@
 // tempering [OPTIONS]
 //
-// Exits with 2 for a wrong option, and with 3 if the results couldn't be written.
+// Exits with 1 if no worker lives to finish, with 2 for a wrong option, and with 3 if the results
+// couldn't be written.
 import cli
 import io
 import ./account { account }
@@ -10,7 +11,9 @@ import ./report
 
 fn main() -> u8 {
   options = cli.read<Options>("tempering") catch e { return cli.report(e) }
-  run = cluster.run(options.plan(), options.scenario())
+  run = cluster.run(options.plan(), options.scenario()) catch _ {
+    return io.report(1, "tempering: every worker crashed for good before the last round")
+  }
 
   io.with_stdout(add => {
     if options.csv {

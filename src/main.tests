@@ -9,7 +9,7 @@ test "the results depend on the seed, and not on the workers" with scenarios {
   with_tool(() => {
     alone = run_command("{small} --workers 1")
     shared = run_command(
-      "{small} --workers 3 --speed 1=1 --latency 3ms --loss 20 --duplicates 20 --network-seed 9"
+      "{small} --workers 3 --speed 1=1 --crash 0@20ms --latency 3ms --loss 20 --duplicates 20 --network-seed 9"
     )
     expect alone.exit_code == 0 and shared.exit_code == 0
     expect alone.stdout == shared.stdout and alone.stderr != shared.stderr
@@ -33,6 +33,9 @@ test "an impossible experiment is refused" with scenarios {
     expect_refusal("--warmup 1000", "--warmup has to be less than --rounds")
     expect_refusal("--speed 4=20", "--speed names a worker that doesn't exist")
     expect_refusal("--speed 1=0", "2=40@300ms")
+    expect_refusal("--crash 0,4@1s", "--crash names a worker that doesn't exist")
+    expect_refusal("--crash 0@2s..1s", "with an end after its start")
+    expect_refusal("--loss 101", "--loss")
     expect_refusal("--latency=-1ms", "--latency has to be a length of time")
   })
 }
@@ -73,5 +76,12 @@ test "a short run, as tables and as CSV" with scenarios {
       3,2,3.000000,0,-20,12,2
 
       """
+  })
+}
+
+test "a run that nobody survives prints no results" with scenarios {
+  with_tool(() => {
+    stderr = "tempering: every worker crashed for good before the last round\n"
+    expect run_command("{small} --crash 0,1,2,3@1ms") == CommandResult { exit_code: 1, stderr }
   })
 }

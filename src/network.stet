@@ -3,13 +3,12 @@ import random
 import ./placement { WorkerId }
 
 pub type Latency = Duration where it >= 0s
-pub type Loss = Int where 0 <= it < 100
 pub type Percent = Int where 0 <= it <= 100
 
 pub data Conditions {
   seed: u64 = 1,
   latency: Latency = 100us,  // A message takes from one to two times this, so some overtake others.
-  loss: Loss = 0,
+  loss: Percent = 0,
   duplicates: Percent = 0,
 }
 

@@ -3,8 +3,8 @@ import cli
 import ./cluster { Scenario }
 import ./experiment { CopyCount, Experiment, SweepCount, Temperature }
 import ./grid { Side }
-import ./incidents { SpeedChange }
-import ./network { Conditions, Latency, Loss, Percent }
+import ./incidents { Outage, SpeedChange }
+import ./network { Conditions, Latency, Percent }
 import ./worker { Plan, RoundCount, WorkerCount }
 
 // Runs copies of a magnetic grid at a ladder of temperatures, on simulated workers.
@@ -21,17 +21,26 @@ pub data Options {
   csv: Bool,                   // print every round as CSV, in place of the tables
   workers: WorkerCount = 4,    // how many workers, which are numbered from 0
   speed: List<SpeedChange>,    // a worker's spins per microsecond, in place of 10
+  crash: List<Outage>,         // these workers lose everything, and restart at the end, if any
   latency: Latency = 100us,    // a message takes from one to two times this
-  loss: Loss = 0,              // the percentage of messages that are lost
+  loss: Percent = 0,           // the percentage of messages that are lost
   duplicates: Percent = 0,     // the percentage that arrive twice
   network_seed: u64 = 1,       // decides what happens to each message
 }
   where coldest < hottest, "--coldest has to be below --hottest",
     (warmup else 0) < rounds, "--warmup has to be less than --rounds",
-    speed.all(change => change.worker < workers), "--speed names a worker that doesn't exist"
+    speed.all(change => change.worker < workers), "--speed names a worker that doesn't exist",
+    all_exist(crash, workers), "--crash names a worker that doesn't exist"
 
 pub Options is cli.Cli {
-  coldest as "--coldest T", hottest as "--hottest T", speed as "--speed W=N[@TIME]"
+  coldest as "--coldest T",
+  hottest as "--hottest T",
+  speed as "--speed W=N[@TIME]",
+  crash as "--crash W,...@TIME[..END]"
+}
+
+fn all_exist(outages: [Outage], workers: Int) -> Bool {
+  outages.all(outage => outage.workers.all(id => id < workers))
 }
 
 pub fn Options.warmup_rounds(self) -> Size { @warmup else @rounds / 10 }
@@ -57,5 +66,5 @@ pub fn Options.scenario(self) -> Scenario {
     duplicates: @duplicates,
   }
 
-  Scenario { network, speed_changes: @speed }
+  Scenario { network, speed_changes: @speed, crashes: @crash }
 }

@@ -1,22 +1,50 @@
 // What one worker knows of all the workers, from their heartbeats.
+//
+// It can be wrong about who's up. That wastes work, and does no other harm.
 import ./messages { Status }
 import ./placement { Candidate, WorkerId }
 
-type Peer { status: Frozen<Status>? = none }
+// How many heartbeats a worker may miss before it's taken for down.
+const patience = 5
 
-pub type Peers { peers: List<Peer> }
+type Peer { silent_beats: Size = 0, status: Frozen<Status>? = none }
 
-pub fn Peers.new(count: Size) -> Peers { Peers { peers: List.filled(count, Peer {}) } }
+pub type Peers { own_id: WorkerId, peers: List<Peer> }
 
-pub fn Peers.hear(edit self, from: WorkerId, status: Frozen<Status>) {
+pub fn Peers.new(own_id: WorkerId, count: Size) -> Peers {
+  Peers { own_id, peers: List.filled(count, Peer {}) }
+}
+
+pub fn Peers.beat(edit self) {
+  for edit peer in @peers { peer.silent_beats += 1 }
+}
+
+pub fn Peers.hear(edit self, from: WorkerId) { @peers[from].silent_beats = 0 }
+
+pub fn Peers.update(edit self, from: WorkerId, status: Frozen<Status>) {
   @peers[from].status = status
 }
 
-// Returns none until every worker has told its speed.
+fn Peers.seems_up(self, id: WorkerId) -> Bool {
+  id == @own_id or @peers[id].silent_beats <= patience
+}
+
+// The lowest-numbered worker that seems to be up.
+pub fn Peers.keeper(self) -> WorkerId {
+  for id in 0..@own_id {
+    if @seems_up(id) { return id }
+  }
+
+  @own_id
+}
+
+// The workers that seem to be up, or none until they have all told their speeds.
 pub fn Peers.candidates(self) -> List<Candidate>? {
   var candidates = List<Candidate>()
   for id, peer in @peers {
-    candidates.push(Candidate { id, job_time: (try peer.status).job_time })
+    if @seems_up(id) {
+      candidates.push(Candidate { id, job_time: (try peer.status).job_time })
+    }
   }
 
   candidates
@@ -26,7 +54,7 @@ pub fn Peers.candidates(self) -> List<Candidate>? {
 pub fn Peers.furthest_past(self, own: Int, progress: fn(Status) -> Int) -> WorkerId? {
   var best = own, found: WorkerId? = none
   for id, peer in @peers {
-    if peer.status is some(status) and progress(status) > best {
+    if @seems_up(id) and peer.status is some(status) and progress(status) > best {
       best = progress(status)
       found = id
     }

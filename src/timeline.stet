@@ -17,6 +17,10 @@ pub fn Timeline.add(edit self, delay: Duration, take item: T) {
   @added += 1
 }
 
+pub fn Timeline.cancel(edit self, is_canceled: fn(T) -> Bool) {
+  @scheduled.retain(each => not is_canceled(each.item), comes_first)
+}
+
 // Moves the clock on to the next item. Those due at once come in the order they were added.
 pub fn Timeline.next(edit self) -> T? {
   first = try @scheduled.pop(comes_first)

@@ -6,6 +6,9 @@
 //
 // Nothing is acknowledged. At each heartbeat a worker repeats what a stalled round may be missing,
 // and asks for what others have and it lacks.
+//
+// Any worker can be the keeper, and so can several at once. They need no election, since all of
+// them can only record the same rounds (see undisturbed.stet).
 import ./experiment { CopyId, Experiment, Rung }
 import ./ledger { Ledger, Round }
 import ./messages { Message, Status }
@@ -32,8 +35,6 @@ pub type Action =
   | begin(Job)
   | log(Placement)  // one that this worker has made, for people to read
 
-const keeper = 0
-
 pub type Worker {
   id: WorkerId,
   plan: Plan,
@@ -53,7 +54,7 @@ pub fn Worker.new(id: WorkerId, plan: Plan) -> Worker {
     id,
     plan,
     ledger: Ledger.new(plan.experiment),
-    peers: Peers.new(plan.workers),
+    peers: Peers.new(id, plan.workers),
     placement: Placement.first(plan.experiment.copies, plan.workers),
   }
 
@@ -79,12 +80,13 @@ pub fn Worker.handle(edit self, event: Event) -> List<Action> {
 }
 
 fn Worker.receive(edit self, from: WorkerId, message: Message) {
+  @peers.hear(from)
   match message {
     :offer(offer) => @consider(offer)
     :outcome(outcome) => @collect(outcome)
     :rounds(rounds) => @record(rounds)
     :status(status) => {
-      @peers.hear(from, status)
+      @peers.update(from, status)
       @adopt(status.placement)
     }
     :want_rounds(first) => if first < @ledger.open_round() {
@@ -94,7 +96,8 @@ fn Worker.receive(edit self, from: WorkerId, message: Message) {
 }
 
 fn Worker.beat(edit self, job_time: JobTime) {
-  if @id == keeper { @rebalance() }
+  @peers.beat()
+  if @peers.keeper() == @id { @rebalance() }
 
   open_round = @ledger.open_round()
   status = Message.status(Frozen.of(Status { open_round, job_time, placement: @placement }))
@@ -174,7 +177,7 @@ fn Worker.negotiate(edit self, id: CopyId) {
 fn Worker.repeat(edit self, id: CopyId) {
   if @replica(id).last_outcome is some(outcome) and outcome.round == @ledger.open_round() {
     @send_offer(outcome.offer())
-    @send(keeper, :outcome(outcome))
+    @send(@peers.keeper(), :outcome(outcome))
   } else {
     @negotiate(id)
   }
@@ -199,7 +202,7 @@ fn Worker.settle_if_offered(edit self, id: CopyId) {
   if own.round != @ledger.open_round() { return }
   offer = @offers.get((own.round, own.partner())) else return
   outcome = @replica(id).settle(offer)
-  @send(keeper, :outcome(outcome))
+  @send(@peers.keeper(), :outcome(outcome))
 }
 
 // The keeper records the round at once, so that it's ready for the next round's outcomes.
