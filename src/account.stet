@@ -11,6 +11,7 @@ pub fn account(run: Run) -> Text {
   lines.push("Finished in {milliseconds(run.time)} of simulated time")
   lines.push("Jobs by worker: {spaced(run.jobs)} ({run.jobs.sum() - needed} done again)")
   lines.push("Messages: {traffic.sent} sent, {traffic.lost} lost, {traffic.duplicated} duplicated")
+  lines.push("Grids sent: {traffic.grids}, as backups or to new hosts")
   lines.join("\n")
 }
 

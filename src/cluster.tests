@@ -99,3 +99,23 @@ test "if every message is lost, a worker finishes alone" {
   done = run(plan, Scenario { network: Conditions { loss: 100 } })
   expect entries_of(done.ledger) == plain_run(plan.experiment, 20)
 }
+
+test "a new host is handed the grid, and doesn't replay from the seed" {
+  speed_changes: List<SpeedChange> = [SpeedChange { worker: 1, speed: 30, at: 50ms }]
+  done = run(timed_plan(2, rounds: 300), Scenario { speed_changes })
+
+  // It replays while it waits. That's at most 400 microseconds, or 12 jobs and one in hand.
+  expect placements(done).size == 1 and done.jobs.sum() <= 4 * 300 + 13
+}
+
+test "after a crash, only the rounds since the last backup are replayed" {
+  crashes: List<Outage> = [Outage { workers: [each(0..4)], from: 50ms }]
+  done = run(timed_plan(4, rounds: 300), Scenario { crashes })
+  expect placements(done).size == 1 and done.jobs.sum() <= 4 * 300 + 32 + 5
+}
+
+test "swaps move no grids" {
+  done = run(Plan { experiment: small_experiment(), rounds: 31, workers: 4 }, Scenario {})
+  expect done.traffic.grids == 0
+  expect entries_of(done.ledger).any(entries => entries[0].next_rung == 1)
+}

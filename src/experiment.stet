@@ -28,8 +28,10 @@ pub fn Experiment.temperature(self, rung: Rung) -> F64 {
   F64(@coldest.units) / 1000.0 * ratio.pow(F64(rung) / F64(@copies - 1))
 }
 
+pub fn Experiment.spins(self) -> Int { @side * @side }
+
 // How many spins one copy updates in one round.
-pub fn Experiment.updates_per_round(self) -> Int { @side * @side * @sweeps }
+pub fn Experiment.updates_per_round(self) -> Int { @spins() * @sweeps }
 
 pub type Purpose = first_grid | sweeps | swap
 

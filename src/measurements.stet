@@ -23,7 +23,7 @@ pub fn measure(ledger: Ledger, warmup: Size, rung: Rung) -> Measurement {
   energies = rounds.map(round => F64(round.entries[rung].reading.energy))
   magnetizations = rounds.map(round => F64(round.entries[rung].reading.magnetization.abs()))
   temperature = experiment.temperature(rung)
-  spins = F64(experiment.side * experiment.side)
+  spins = F64(experiment.spins())
 
   Measurement {
     temperature,

@@ -1,10 +1,16 @@
 // What workers say to each other. Any message may be lost, repeated or overtaken.
+import ./experiment { CopyId }
 import ./ledger { Round }
 import ./placement { JobTime, Placement, WorkerId }
-import ./replica { Offer, Outcome }
+import ./replica { Offer, Outcome, Replica }
 
 // What a worker tells the others at each heartbeat.
-pub data Status { open_round: Size, job_time: JobTime, placement: Placement }
+pub data Status {
+  open_round: Size,
+  job_time: JobTime,
+  placement: Placement,
+  grid_rounds: List<Size>,  // how far its grid of each copy has got, or 0 if it has none
+}
 
 pub type Message =
   | offer(Offer)                 // to the host of the partner copy
@@ -12,3 +18,5 @@ pub type Message =
   | rounds(List<Frozen<Round>>)  // completed rounds, in order
   | status(Frozen<Status>)
   | want_rounds(first: Size)
+  | grid(Frozen<Replica>)  // as a backup, or for a new host
+  | want_grid(CopyId)

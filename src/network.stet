@@ -1,6 +1,10 @@
 // The simulated network, which decides whether a message arrives, how often and when.
 import random
+import ./messages { Message }
 import ./placement { WorkerId }
+
+// A grid takes a microsecond longer than other messages for each so many spins.
+const spins_per_microsecond = 100
 
 pub type Latency = Duration where it >= 0s
 pub type Percent = Int where 0 <= it <= 100
@@ -15,7 +19,7 @@ pub data Conditions {
 // Several round trips, so that an answer can come before its question is repeated.
 pub fn Conditions.heartbeat(self) -> Duration { max(2ms, @latency * 10) }
 
-pub data Traffic { sent: Int = 0, lost: Int = 0, duplicated: Int = 0 }
+pub data Traffic { sent: Int = 0, lost: Int = 0, duplicated: Int = 0, grids: Int = 0 }
 
 pub type Network { conditions: Conditions, rng: random.Rng, pub readonly traffic: Traffic }
 
@@ -24,22 +28,25 @@ pub fn Network.new(conditions: Conditions) -> Network {
 }
 
 // Returns the delay of each arrival of one message. What a worker sends itself is never lost.
-pub fn Network.carry(edit self, from: WorkerId, to: WorkerId) -> List<Duration> {
+pub fn Network.carry(edit self, from: WorkerId, to: WorkerId, message: Message) -> List<Duration> {
   if from == to { return [0s] }
 
   @traffic.sent += 1
+  if message is :grid(_) { @traffic.grids += 1 }
   if @happens(@conditions.loss) {
     @traffic.lost += 1
     return []
   }
 
-  if not @happens(@conditions.duplicates) { return [@delay()] }
+  if not @happens(@conditions.duplicates) { return [@delay(message)] }
   @traffic.duplicated += 1
-  [@delay(), @delay()]
+  [@delay(message), @delay(message)]
 }
 
 fn Network.happens(edit self, chance: Percent) -> Bool { @rng.below(100) < chance }
 
-fn Network.delay(edit self) -> Duration {
-  @conditions.latency + @rng.between(0, @conditions.latency.micros()) * 1us
+fn Network.delay(edit self, message: Message) -> Duration {
+  travel = @conditions.latency + @rng.between(0, @conditions.latency.micros()) * 1us
+  :grid(replica) = message else return travel
+  travel + replica.experiment.spins() / spins_per_microsecond * 1us
 }

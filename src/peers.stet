@@ -38,6 +38,16 @@ pub fn Peers.keeper(self) -> WorkerId {
   @own_id
 }
 
+// The next worker round the ring that seems to be up.
+pub fn Peers.neighbor(self) -> WorkerId? {
+  for step in 1..@peers.size {
+    id = (@own_id + step) % @peers.size
+    if @seems_up(id) { return id }
+  }
+
+  none
+}
+
 // The workers that seem to be up, or none until they have all told their speeds.
 pub fn Peers.candidates(self) -> List<Candidate>? {
   var candidates = List<Candidate>()

@@ -16,6 +16,9 @@ import ./peers { Peers }
 import ./placement { JobTime, Placement, WorkerId, rebalanced }
 import ./replica { Offer, Outcome, Replica }
 
+// How often a copy is backed up, and so about how many rounds are replayed after a crash.
+const rounds_between_backups = 32
+
 pub type WorkerCount = Int where 1 <= it <= 1_000_000
 pub type RoundCount = Int where it >= 1
 
@@ -42,7 +45,7 @@ pub type Worker {
   peers: Peers,
   placement: Placement,
   hosted: List<CopyId> = [],
-  replicas: Map<CopyId, Replica> = Map(),    // including those that it no longer hosts
+  replicas: Map<CopyId, Replica> = Map(),    // also backups, and those that it used to host
   offers: Map<(Size, Rung), Offer> = Map(),  // by round and rung, until that round is complete
   round_at_last_beat: Size? = none,
   is_busy: Bool = false,
@@ -92,6 +95,8 @@ fn Worker.receive(edit self, from: WorkerId, message: Message) {
     :want_rounds(first) => if first < @ledger.open_round() {
       @send(from, :rounds(copy @ledger.rounds[first..]))
     }
+    :grid(replica) => @keep(replica.value)
+    :want_grid(id) => if @replicas.has(id) { @send_grid(from, id) }
   }
 }
 
@@ -100,7 +105,9 @@ fn Worker.beat(edit self, job_time: JobTime) {
   if @peers.keeper() == @id { @rebalance() }
 
   open_round = @ledger.open_round()
-  status = Message.status(Frozen.of(Status { open_round, job_time, placement: @placement }))
+  grid_rounds = List.filled_by(@plan.experiment.copies, id => @replicas.get(id)?.round else 0)
+  status =
+    Message.status(Frozen.of(Status { open_round, job_time, placement: @placement, grid_rounds }))
   @send(@id, status)
   @broadcast(status)
 
@@ -108,6 +115,7 @@ fn Worker.beat(edit self, job_time: JobTime) {
     @send(ahead, :want_rounds(open_round))
   }
 
+  @ask_for_grids()
   if @round_at_last_beat == open_round {
     for id in copy @hosted { @repeat(id) }
   }
@@ -130,10 +138,12 @@ fn Worker.adopt(edit self, newer: Placement) {
   if not newer.supersedes(@placement) { return }
   @placement = newer
   @take_up_copies()
+  @ask_for_grids()
   for id in copy @hosted { @negotiate(id) }
 }
 
-// A copy that this worker has never had starts from the seed, and replays the ledger.
+// A copy that this worker has never had starts from the seed. It replays the ledger, unless
+// somebody sends a later grid.
 fn Worker.take_up_copies(edit self) {
   @hosted.clear()
   for id, host in @placement.hosts {
@@ -141,6 +151,31 @@ fn Worker.take_up_copies(edit self) {
     @hosted.push(id)
     if not @replicas.has(id) { @replicas[id] = Replica.new(@plan.experiment, id) }
   }
+}
+
+fn Worker.ask_for_grids(edit self) {
+  for id in copy @hosted {
+    round = @replica(id).round
+    if round >= @ledger.open_round() { continue }
+    if @peers.furthest_past(round, peer => peer.grid_rounds[id]) is some(owner) {
+      @send(owner, :want_grid(id))
+    }
+  }
+}
+
+fn Worker.send_grid(edit self, to: WorkerId, id: CopyId) {
+  @send(to, :grid(Frozen.of(@replica(id))))
+}
+
+fn Worker.keep(edit self, replica: Replica) {
+  if @replicas.get(replica.id) is some(own) and own.round >= replica.round { return }
+
+  // A copy only remembers one outcome. If it were any further ahead, and those who completed the
+  // open round crashed, it couldn't help to complete that round again.
+  if replica.round > @ledger.open_round() + 1 { return }
+
+  @replicas[replica.id] = replica
+  if @host(replica.id) == @id { @repeat(replica.id) }
 }
 
 // The copy that's furthest behind goes first, since the open round may be waiting for it.
@@ -156,6 +191,9 @@ fn Worker.next_job(self) -> Job? {
 
 fn Worker.finish(edit self, job: Job) {
   @is_busy = false
+
+  // A later grid may have come meanwhile.
+  if @replica(job.id).round != job.round { return }
   @replica(job.id).sweep()
   @negotiate(job.id)
 }
@@ -203,6 +241,9 @@ fn Worker.settle_if_offered(edit self, id: CopyId) {
   offer = @offers.get((own.round, own.partner())) else return
   outcome = @replica(id).settle(offer)
   @send(@peers.keeper(), :outcome(outcome))
+
+  is_backup_due = @replica(id).round % rounds_between_backups == 0
+  if is_backup_due and @peers.neighbor() is some(neighbor) { @send_grid(neighbor, id) }
 }
 
 // The keeper records the round at once, so that it's ready for the next round's outcomes.

@@ -78,3 +78,14 @@ test "an exchange is finished whichever message it loses" {
   bench.beat(4)
   for worker in bench.workers { expect entries_of(worker.ledger) == plain_run(experiment, 3) }
 }
+
+test "a grid from two rounds ahead is refused, so that the worker can still finish alone" {
+  experiment = small_experiment(copies: 2)
+  var ahead = Bench.new(Plan { experiment, rounds: 2, workers: 1 })
+  ahead.beat(1)
+
+  var fresh = Bench.new(Plan { experiment, rounds: 2, workers: 1 })
+  fresh.pending.push((0, :received(0, :grid(Frozen.of(ahead.workers[0].replica(1))))))
+  fresh.beat(2)
+  expect entries_of(fresh.workers[0].ledger) == plain_run(experiment, 2)
+}
