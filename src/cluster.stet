@@ -128,7 +128,7 @@ fn Cluster.deliver(edit self, id: WorkerId, event: Event) {
   edit worker = @machines[id].worker else return
   for action in worker.handle(event) {
     match action {
-      :send(to, message) => for delay in @network.carry(id, to, message) {
+      :send(to, message) => for delay in @network.carry(@timeline.now, id, to, message) {
         @timeline.add(delay, (to, :arrival(id, message)))
       }
       :begin(job) => @timeline.add(@job_time(id) * 1us, (id, :job_ends(job)))

@@ -1,3 +1,4 @@
+import random
 import ./experiment { Experiment }
 import ./incidents { Outage }
 import ./model { entries_of, plain_run }
@@ -118,4 +119,59 @@ test "swaps move no grids" {
   done = run(Plan { experiment: small_experiment(), rounds: 31, workers: 4 }, Scenario {})
   expect done.traffic.grids == 0
   expect entries_of(done.ledger).any(entries => entries[0].next_rung == 1)
+}
+
+test "each side of a cut carries on with every copy, and they join up again" {
+  plan = timed_plan(4, rounds: 300)
+  cuts: List<Outage> = [Outage { workers: [2, 3], from: 5ms, until: 40ms }]
+  done = run(plan, Scenario { network: Conditions { cuts } })
+
+  expect placements(done).map(hosts => hosts.sorted()) == [[0, 0, 1, 1], [2, 2, 3, 3], [0, 1, 2, 3]]
+  expect entries_of(done.ledger) == plain_run(plan.experiment, 300)
+}
+
+// Enough trouble to overlap, on a run that's long enough to need backups.
+fn random_scenario(seed: u64, workers: Int) -> Scenario {
+  var rng = random.new(seed)
+  var scenario = Scenario {
+    network: Conditions {
+      seed,
+      latency: rng.below(600) * 1us,
+      loss: [0, 0, 5, 30, 70][rng.below(5)],
+      duplicates: rng.below(30),
+    },
+  }
+
+  everyone = List.filled_by(workers, id => WorkerId(id))
+  for _ in 0..rng.below(8) {
+    from = rng.below(60_000) * 1us
+    until = from + rng.between(1, [100, 30_000][rng.below(2)]) * 1us
+    outage = Outage { workers: rng.sample(everyone, rng.between(1, workers)), from, until }
+    match rng.below(4) {
+      0 => scenario.crashes.push(outage)
+      1 => scenario.network.cuts.push(outage)
+      2 => scenario.network.cuts.push(Outage { ..outage, until: none })
+      else => {
+        speed = rng.between(1, 9)
+        scenario.speed_changes.push(SpeedChange { worker: rng.below(workers), speed, at: from })
+      }
+    }
+  }
+
+  // All but one may crash for good.
+  for id in rng.sample(everyone, rng.below(workers)) {
+    scenario.crashes.push(Outage { workers: [id], from: rng.below(60_000) * 1us })
+  }
+
+  scenario
+}
+
+test "whatever goes wrong, a survivor finishes the textbook run" (
+  seed: u64,
+  copies: FewCopies,
+  workers: FewWorkers,
+) {
+  experiment = small_experiment(seed, copies)
+  done = run(Plan { experiment, rounds: 80, workers }, random_scenario(seed, workers))
+  expect entries_of(done.ledger) == plain_run(experiment, 80)
 }

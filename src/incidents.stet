@@ -33,6 +33,10 @@ pub SpeedChange is FromText {
 pub data Outage { workers: List<WorkerId>, from: Instant, until: Instant? = none }
   where not workers.is_empty(), if until is some(end) { from < end } else { true }
 
+pub fn Outage.is_on(self, now: Duration) -> Bool {
+  @from <= now and (if @until is some(end) { now < end } else { true })
+}
+
 pub Outage is Shown {
   fn text(self) -> Text {
     end = if @until is some(until) { "..{time.format_duration(until)}" } else { "" }

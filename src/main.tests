@@ -35,6 +35,7 @@ test "an impossible experiment is refused" with scenarios {
     expect_refusal("--speed 1=0", "2=40@300ms")
     expect_refusal("--crash 0,4@1s", "--crash names a worker that doesn't exist")
     expect_refusal("--crash 0@2s..1s", "with an end after its start")
+    expect_refusal("--cut 4@1s", "--cut names a worker that doesn't exist")
     expect_refusal("--loss 101", "--loss")
     expect_refusal("--latency=-1ms", "--latency has to be a length of time")
   })

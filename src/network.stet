@@ -1,5 +1,6 @@
 // The simulated network, which decides whether a message arrives, how often and when.
 import random
+import ./incidents { Outage }
 import ./messages { Message }
 import ./placement { WorkerId }
 
@@ -14,6 +15,7 @@ pub data Conditions {
   latency: Latency = 100us,  // A message takes from one to two times this, so some overtake others.
   loss: Percent = 0,
   duplicates: Percent = 0,
+  cuts: List<Outage> = [],  // Each one's workers can reach each other, but not the rest.
 }
 
 // Several round trips, so that an answer can come before its question is repeated.
@@ -28,12 +30,18 @@ pub fn Network.new(conditions: Conditions) -> Network {
 }
 
 // Returns the delay of each arrival of one message. What a worker sends itself is never lost.
-pub fn Network.carry(edit self, from: WorkerId, to: WorkerId, message: Message) -> List<Duration> {
+pub fn Network.carry(
+  edit self,
+  now: Duration,
+  from: WorkerId,
+  to: WorkerId,
+  message: Message,
+) -> List<Duration> {
   if from == to { return [0s] }
 
   @traffic.sent += 1
   if message is :grid(_) { @traffic.grids += 1 }
-  if @happens(@conditions.loss) {
+  if @is_cut(now, from, to) or @happens(@conditions.loss) {
     @traffic.lost += 1
     return []
   }
@@ -41,6 +49,10 @@ pub fn Network.carry(edit self, from: WorkerId, to: WorkerId, message: Message) 
   if not @happens(@conditions.duplicates) { return [@delay(message)] }
   @traffic.duplicated += 1
   [@delay(message), @delay(message)]
+}
+
+fn Network.is_cut(self, now: Duration, from: WorkerId, to: WorkerId) -> Bool {
+  @conditions.cuts.any(cut => cut.is_on(now) and cut.workers.has(from) != cut.workers.has(to))
 }
 
 fn Network.happens(edit self, chance: Percent) -> Bool { @rng.below(100) < chance }

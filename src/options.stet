@@ -25,18 +25,21 @@ pub data Options {
   latency: Latency = 100us,    // a message takes from one to two times this
   loss: Percent = 0,           // the percentage of messages that are lost
   duplicates: Percent = 0,     // the percentage that arrive twice
+  cut: List<Outage>,           // these workers are cut off from the rest
   network_seed: u64 = 1,       // decides what happens to each message
 }
   where coldest < hottest, "--coldest has to be below --hottest",
     (warmup else 0) < rounds, "--warmup has to be less than --rounds",
     speed.all(change => change.worker < workers), "--speed names a worker that doesn't exist",
-    all_exist(crash, workers), "--crash names a worker that doesn't exist"
+    all_exist(crash, workers), "--crash names a worker that doesn't exist",
+    all_exist(cut, workers), "--cut names a worker that doesn't exist"
 
 pub Options is cli.Cli {
   coldest as "--coldest T",
   hottest as "--hottest T",
   speed as "--speed W=N[@TIME]",
-  crash as "--crash W,...@TIME[..END]"
+  crash as "--crash W,...@TIME[..END]",
+  cut as "--cut W,...@TIME[..END]"
 }
 
 fn all_exist(outages: [Outage], workers: Int) -> Bool {
@@ -64,6 +67,7 @@ pub fn Options.scenario(self) -> Scenario {
     latency: @latency,
     loss: @loss,
     duplicates: @duplicates,
+    cuts: @cut,
   }
 
   Scenario { network, speed_changes: @speed, crashes: @crash }
