@@ -1,0 +1,87 @@
+// How a worker takes its copies through a round.
+part of worker
+
+// The copy that's furthest behind goes first, since the open round may be waiting for it.
+fn Worker.next_job(self) -> Job? {
+  due = @hosted.filter_map(id => {
+    replica = @replica(id)
+    if replica.has_swept() or replica.round == @plan.rounds { return none }
+    Job { id, round: replica.round }
+  })
+
+  due.min_by(job => job.round)
+}
+
+fn Worker.finish(edit self, job: Job) {
+  @is_busy = false
+
+  // A later grid may have come meanwhile.
+  if @replica(job.id).round != job.round { return }
+  @replica(job.id).sweep()
+  @negotiate(job.id)
+}
+
+// Makes a copy's offer, if it has swept and the ledger says who its partner is. If that round
+// is complete already, the copy is replaying it, and the ledger has its partner's offer.
+fn Worker.negotiate(edit self, id: CopyId) {
+  offer = @replica(id).offer() else return
+  if offer.round < @ledger.open_round() {
+    _ = @replica(id).settle(@ledger.offer(offer.round, offer.partner()))
+  } else if offer.round == @ledger.open_round() {
+    @send_offer(offer)
+    @settle_if_offered(id)
+  }
+}
+
+// Says again all that a copy has said in the open round. A copy that has settled and moved on still
+// repeats its offer, since its partner may never have got it.
+fn Worker.repeat(edit self, id: CopyId) {
+  if @replica(id).last_outcome is some(outcome) and outcome.round == @ledger.open_round() {
+    @send_offer(outcome.offer())
+    @send(@peers.keeper(), :outcome(outcome))
+  } else {
+    @negotiate(id)
+  }
+}
+
+fn Worker.send_offer(edit self, offer: Offer) {
+  @send(@host(@ledger.holder(offer.partner())), :offer(offer))
+}
+
+// An offer can come before its partner has swept, or before this worker has heard that the last
+// round is complete. So it's kept.
+fn Worker.consider(edit self, offer: Offer) {
+  if offer.round < @ledger.open_round() { return }
+  @offers[(offer.round, offer.rung)] = offer
+
+  id = @ledger.holder(offer.partner())
+  if offer.round == @ledger.open_round() and @host(id) == @id { @settle_if_offered(id) }
+}
+
+fn Worker.settle_if_offered(edit self, id: CopyId) {
+  own = @replica(id).offer() else return
+  if own.round != @ledger.open_round() { return }
+  offer = @offers.get((own.round, own.partner())) else return
+  outcome = @replica(id).settle(offer)
+  @send(@peers.keeper(), :outcome(outcome))
+  @back_up_if_due(id)
+}
+
+// The keeper records the round at once, so that it's ready for the next round's outcomes.
+fn Worker.collect(edit self, outcome: Outcome) {
+  round = @ledger.report(outcome) else return
+  @broadcast(:rounds([round]))
+  @record([round])
+}
+
+fn Worker.record(edit self, rounds: [Frozen<Round>]) {
+  var is_news = false
+  for round in rounds {
+    if @ledger.append(round) { is_news = true }
+  }
+
+  if not is_news { return }
+  open_round = @ledger.open_round()
+  @offers.retain((_, offer) => offer.round >= open_round)
+  for id in copy @hosted { @negotiate(id) }
+}

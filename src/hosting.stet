@@ -1,0 +1,71 @@
+// How a worker comes by its copies and their grids.
+part of worker
+
+// How often a copy is backed up, and so about how many rounds are replayed after a crash.
+const rounds_between_backups = 32
+
+fn Worker.host(self, id: CopyId) -> WorkerId { @placement.hosts[id] }
+
+fn Worker.replica(self, id: CopyId) -> edit Replica {
+  @replicas.get(id) else panic("a worker has a grid for each copy that it hosts")
+}
+
+fn Worker.rebalance(edit self) {
+  candidates = @peers.candidates() else return
+  hosts = rebalanced(@placement.hosts, candidates)
+  if hosts == @placement.hosts { return }
+
+  next = Placement { version: @placement.version + 1, hosts }
+  @actions.push(:log(next))
+  @adopt(next)
+}
+
+// Nobody has to agree to a placement. Two hosts of one copy just do the same work twice.
+fn Worker.adopt(edit self, newer: Placement) {
+  if not newer.supersedes(@placement) { return }
+  @placement = newer
+  @take_up_copies()
+  @ask_for_grids()
+  for id in copy @hosted { @negotiate(id) }
+}
+
+// A copy that this worker has never had starts from the seed. It replays the ledger, unless
+// somebody sends a later grid.
+fn Worker.take_up_copies(edit self) {
+  @hosted.clear()
+  for id, host in @placement.hosts {
+    if host != @id { continue }
+    @hosted.push(id)
+    if not @replicas.has(id) { @replicas[id] = Replica.new(@plan.experiment, id) }
+  }
+}
+
+fn Worker.ask_for_grids(edit self) {
+  for id in copy @hosted {
+    round = @replica(id).round
+    if round >= @ledger.open_round() { continue }
+    if @peers.furthest_past(round, peer => peer.grid_rounds[id]) is some(owner) {
+      @send(owner, :want_grid(id))
+    }
+  }
+}
+
+fn Worker.back_up_if_due(edit self, id: CopyId) {
+  is_due = @replica(id).round % rounds_between_backups == 0
+  if is_due and @peers.neighbor() is some(neighbor) { @send_grid(neighbor, id) }
+}
+
+fn Worker.send_grid(edit self, to: WorkerId, id: CopyId) {
+  @send(to, :grid(Frozen.of(@replica(id))))
+}
+
+fn Worker.keep(edit self, replica: Replica) {
+  if @replicas.get(replica.id) is some(own) and own.round >= replica.round { return }
+
+  // A copy only remembers one outcome. If it were any further ahead, and those who completed the
+  // open round crashed, it couldn't help to complete that round again.
+  if replica.round > @ledger.open_round() + 1 { return }
+
+  @replicas[replica.id] = replica
+  if @host(replica.id) == @id { @repeat(replica.id) }
+}
