@@ -1,14 +1,17 @@
 // How the run went for the workers, as text.
 import ./cluster { News, Run }
 
+// The simulated clock stops here, and things go on happening in order.
+const end_of_time = Duration.from_seconds(Int.max_value())
+
 pub fn account(run: Run) -> Text {
   var lines = run.log.map(entry => {
-    "{milliseconds(entry.at).pad_start(12)}  worker {entry.worker} {describe(entry.news)}"
+    "{time_text(entry.at).pad_start(12)}  worker {entry.worker} {describe(entry.news)}"
   })
 
   traffic = run.traffic
   needed = run.ledger.rounds.size * run.ledger.experiment.copies
-  lines.push("Finished in {milliseconds(run.time)} of simulated time")
+  lines.push("Finished in {time_text(run.time)} of simulated time")
   lines.push("Jobs by worker: {spaced(run.jobs)} ({run.jobs.sum() - needed} done again)")
   lines.push("Messages: {traffic.sent} sent, {traffic.lost} lost, {traffic.duplicated} duplicated")
   lines.push("Grids sent: {traffic.grids}, as backups or to new hosts")
@@ -20,10 +23,16 @@ fn describe(news: News) -> Text {
     :changed_speed(speed) => "runs at speed {speed}"
     :crashed => "crashes"
     :restarted => "restarts"
+    :cut_off => "is cut off"
+    :reconnected => "is reconnected"
     :placed(placement) =>
       "places the copies on workers {spaced(placement.hosts.map(id => Int(id)))}"
   }
 }
 
 fn spaced(numbers: [Int]) -> Text { numbers.map(number => "{number}").join(" ") }
-fn milliseconds(time: Duration) -> Text { "{time.ms()}.{(time.micros() % 1000).zero_pad(3)} ms" }
+
+fn time_text(time: Duration) -> Text {
+  if time == end_of_time { return "over 36,000 years" }
+  "{time.ms()}.{(time.micros() % 1000).zero_pad(3)} ms"
+}

@@ -9,7 +9,7 @@ import ./worker { Event, Job, Plan, Worker }
 
 const usual_speed = 10
 
-// All that can change the running time.
+// All that can change the running time. It may only name workers that the plan has.
 pub data Scenario {
   network: Conditions = Conditions {},
   speed_changes: List<SpeedChange> = [],
@@ -19,7 +19,14 @@ pub data Scenario {
 // Every worker crashed for good before the last round.
 pub data NobodyLeft {}
 
-pub type News = changed_speed(Speed) | crashed | restarted | placed(Placement)
+pub type News =
+  | changed_speed(Speed)
+  | crashed
+  | restarted
+  | cut_off
+  | reconnected
+  | placed(Placement)
+
 pub data LogEntry { at: Duration, worker: WorkerId, news: News }
 
 pub data Run {
@@ -44,6 +51,7 @@ type Happening =
   | change_speed(Speed)
   | outage_begins
   | outage_ends
+  | note(News)
 
 type Cluster {
   plan: Plan,
@@ -78,6 +86,14 @@ fn Cluster.new(plan: Plan, scenario: Scenario) -> Cluster {
     }
   }
 
+  // The network makes the cuts itself. These only put them in the log.
+  for cut in scenario.network.cuts {
+    for id in cut.workers {
+      timeline.add(cut.from, (id, :note(:cut_off)))
+      if cut.until is some(end) { timeline.add(end, (id, :note(:reconnected))) }
+    }
+  }
+
   for id in 0..plan.workers { timeline.add(0s, (id, :heartbeat)) }
 
   machines = List.filled_by(plan.workers, id => Machine { worker: Worker.new(id, plan) })
@@ -108,6 +124,7 @@ fn Cluster.apply(edit self, id: WorkerId, happening: Happening) {
       @machines[id].outages -= 1
       if @machines[id].outages == 0 { @restart(id) }
     }
+    :note(news) => @note(id, news)
   }
 }
 

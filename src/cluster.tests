@@ -18,7 +18,9 @@ test "any number of workers records the textbook run, on any network" (
   network: Conditions,
 ) {
   experiment = small_experiment(seed, copies)
-  done = run(Plan { experiment, rounds: 8, workers }, Scenario { network })
+  cuts = network.cuts.map(cut => Outage { ..cut, workers: cut.workers.map(id => id % workers) })
+  scenario = Scenario { network: Conditions { ..network, cuts } }
+  done = run(Plan { experiment, rounds: 8, workers }, scenario)
   expect entries_of(done.ledger) == plain_run(experiment, 8)
 }
 

@@ -86,3 +86,26 @@ test "a run that nobody survives prints no results" with scenarios {
     expect run_command("{small} --crash 0,1,2,3@1ms") == CommandResult { exit_code: 1, stderr }
   })
 }
+
+test "the account tells what happened to the workers" with scenarios {
+  with_tool(() => {
+    faults = "--crash 0@1ms..20ms --cut 1@30ms..31ms --speed 1=20@40ms"
+    account = run_command("--copies 4 --workers 2 --sweeps 4 --rounds 200 {faults}").stderr
+    expect account.lines()[1..9] == [
+      "    1.000 ms  worker 0 crashes",
+      "   12.000 ms  worker 1 places the copies on workers 1 1 1 1",
+      "   20.000 ms  worker 0 restarts",
+      "   22.000 ms  worker 0 places the copies on workers 0 0 1 1",
+      "   30.000 ms  worker 1 is cut off",
+      "   31.000 ms  worker 1 is reconnected",
+      "   40.000 ms  worker 1 runs at speed 20",
+      "   42.000 ms  worker 0 places the copies on workers 1 0 1 1",
+    ]
+  })
+}
+
+test "a run that outlasts the simulated clock says so" with scenarios {
+  with_tool(() => {
+    expect run_command("{small} --latency 30000y").stderr.contains("Finished in over 36,000 years")
+  })
+}
