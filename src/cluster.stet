@@ -61,8 +61,16 @@ type Cluster {
   timeline: Timeline<(WorkerId, Happening)>,
   log: List<LogEntry> = [],
 }
+  claim every machine in @machines {
+    if machine.worker is some(worker) { worker.plan == @plan }
+  }
 
 pub fn run(plan: Plan, scenario: Scenario) -> Run {
+  // With `ledger.ledgers_agree`, this says that the scenario has no effect on what's recorded.
+  claim if succeeds {
+    result.ledger.experiment == plan.experiment and result.ledger.rounds.size == plan.rounds
+  }
+
   var cluster = Cluster.new(plan, scenario)
   loop {
     (id, happening) = cluster.timeline.next() else fail NobodyLeft {}

@@ -39,7 +39,7 @@ pub type Action =
 
 pub type Worker {
   id: WorkerId,
-  plan: Plan,
+  pub readonly plan: Plan,
   pub readonly ledger: Ledger,
   peers: Peers,
   placement: Placement,
@@ -50,8 +50,11 @@ pub type Worker {
   is_busy: Bool = false,
   actions: List<Action> = [],
 }
+  claim @ledger.experiment == @plan.experiment
 
 pub fn Worker.new(id: WorkerId, plan: Plan) -> Worker {
+  claim result.plan == plan
+
   var worker = Worker {
     id,
     plan,
@@ -67,6 +70,8 @@ pub fn Worker.new(id: WorkerId, plan: Plan) -> Worker {
 pub fn Worker.is_done(self) -> Bool { @ledger.open_round() == @plan.rounds }
 
 pub fn Worker.handle(edit self, event: Event) -> List<Action> {
+  claim @plan == old @plan
+
   match event {
     :heartbeat(job_time) => @beat(job_time)
     :finished(job) => @finish(job)
