@@ -1,8 +1,25 @@
 #!/bin/sh
-# Runs the built program, $PROGRAM, at its default size. It runs in an empty folder.
+# Runs the built program, $PROGRAM, at real sizes. It runs in an empty folder.
 set -eu
 
-"$PROGRAM" --workers 1 > alone 2> account
-"$PROGRAM" > shared 2> account
-cmp alone shared
-grep -q '^Finished in' account
+# Checks that the workers and faults in $2 change the account of experiment $1, and not its record.
+expect_same_record() {
+  "$PROGRAM" $1 --csv --workers 1 > alone 2> alone.account
+  "$PROGRAM" $1 --csv $2 > troubled 2> troubled.account
+  cmp alone troubled
+  grep -q 'places the copies' troubled.account
+
+  # In each round, no copy is on two rungs and no rung has two copies.
+  awk -F, 'NR > 1 && (copies[$1, $4]++ || rungs[$1, $2]++) { exit 1 }' troubled
+}
+
+expect_same_record "" "--speed 3=30 --crash 0@150ms..400ms --cut 1,2@500ms..600ms --loss 5"
+expect_same_record "" "--loss 80 --duplicates 50"
+expect_same_record "--side 500 --sweeps 2 --rounds 40" "--crash 1@3500ms --speed 2=40@1s"
+expect_same_record "--copies 500 --sweeps 5 --rounds 50" "--workers 32 --crash 0,5@50ms"
+expect_same_record "--side 2 --sweeps 1 --rounds 50000" "--crash 0,1@5s --crash 2,3@9s..10s"
+
+code=0
+"$PROGRAM" > /dev/full 2> err || code=$?
+[ "$code" = 3 ]
+grep -q 'the results are incomplete' err
