@@ -61,7 +61,6 @@ pub fn rebalanced(current: [WorkerId], candidates: [Candidate]) -> List<WorkerId
   loop {
     giver = candidates.max_by(worker => finish_time(hosts, worker, 0)) else panic("there's one")
     taker = soonest_with_one_more(hosts, candidates)
-    prove every a in candidates { finish_time(hosts, a, 0) <= finish_time(hosts, giver, 0) }
     prove every b in candidates { finish_time(hosts, taker, 1) <= finish_time(hosts, b, 1) }
     if finish_time(hosts, giver, 0) <= finish_time(hosts, taker, 1) { return hosts }
 

@@ -63,6 +63,8 @@ pub proof fn holders_differ(experiment: Experiment, round: Size, a: Rung, b: Run
 
   if round > 0 {
     before = round - 1
+
+    // Swaps can be undone, so two different rungs got their copies from two different rungs.
     swaps_are_mutual(experiment, before, a)
     swaps_are_mutual(experiment, before, b)
     holders_differ(
