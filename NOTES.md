@@ -13,3 +13,25 @@
 4. The run finishes as long as one worker stays up, or comes back.
 5. Copies are only given to workers that seem to be up, and faster workers get more of them.
 6. The measurements at a temperature are those of the magnet at that temperature.
+
+## Other rules
+- Temperatures are spaced by a constant factor. The two ends have at most three decimal places.
+- Rounds, rungs, copies and workers are numbered from 0. A copy starts on the rung of its number.
+- Even rounds pair rungs 0 and 1, 2 and 3 and so on. Odd rounds pair 1 and 2, 3 and 4 and so on.
+- A round's energy and magnetization are read after its sweeps and before its swap.
+- The magnetization's sign is ignored in the table, including in the susceptibility, and is kept in
+  the CSV. Journeys and the CSV include the warm-up.
+- "Swaps up" is the share of a rung's offers to the rung above that led to a swap. A round trip goes
+  from the coldest rung to the hottest and back. A journey's picture samples at most 48 rounds.
+- The run ends when the first worker has recorded every round. Incidents after that don't happen.
+- If every worker crashes for good, no results are printed, not even those of completed rounds.
+- A worker whose crashes overlap is down until the last one ends. Its speed outlives a crash, and a
+  change of speed applies from its next job.
+- A cut loses the messages that are sent across it while it lasts. Each side carries on by itself.
+- Heartbeats are 2 ms apart, or ten times the latency if that's longer. A worker that's silent for
+  more than five is taken for down.
+- Each copy's grid is backed up on the next worker every 32 rounds. A grid takes a microsecond
+  longer to arrive for each 100 spins.
+- Placement counts only the time spent sweeping, and not the time spent on messages.
+- The side, copies, sweeps, workers and temperatures stop at a million, to keep the arithmetic in
+  range. Time or memory runs out well before the largest side, copies or workers.

@@ -2,7 +2,7 @@
 import random
 import ./grid { Side }
 
-// The upper limits only keep the arithmetic within 64 bits.
+// The upper limits are far beyond any practical run, and keep products within 64 bits.
 pub type Temperature = Decimal(3) where 0 < it <= 1_000_000
 pub type CopyCount = Int where 2 <= it <= 1_000_000
 pub type SweepCount = Int where 1 <= it <= 1_000_000
