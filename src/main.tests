@@ -80,6 +80,29 @@ test "a short run, as tables and as CSV" with scenarios {
   })
 }
 
+test "a longer run has round trips, and pictures that sample its rounds" with scenarios {
+  with_tool(() => {
+    expect run_command("--side 4 --copies 4 --sweeps 3 --rounds 69").stdout == """
+      4 copies of a 4 x 4 grid, 69 rounds of 3 sweeps, seed 1
+
+      Measurements per spin, after 6 rounds of warm-up
+      rung  temperature   energy  magnetization  heat capacity  susceptibility  swaps up
+         0       1.8000  -1.9048         0.9663         0.2785          0.1244       69%
+         1       2.1341  -1.6825         0.8810         0.8797          0.3512       58%
+         2       2.5303  -1.3532         0.7619         0.6676          0.3786       59%
+         3       3.0000  -1.0198         0.6270         0.5266          0.3981         -
+
+      Journeys, from ▁ (coldest) to █ (hottest)
+      copy  last rung  swaps  round trips  rung over time
+         0          0     30            4  ▁▃▆██▆▆▃▁▃▃▁▁▃▆███▃▁▃▃▃▁▁▁▆████████▆▆▃▁▃▆█▆██▃▁▁
+         1          2     37            3  ▃▁▁▃▁▁▁▆█▆▆▆█▆▃▁▁▁▆▆██▆▆▃▆█▆▁▁▁▃▆▃▁▃▃▁▃██▃▁▁▁▆█▆
+         2          3     31            1  ▆██▆▆▃▃▁▃▁▁▃▃██▆▆▆██▆▆████▃▃▆▆▃▁▁▆▆▁▁▆▆▁▁▁▃▃▆█▆█
+         3          1     34            2  █▆▃▁▃███▆███▆▁▁▃▃▃▁▃▁▁▁▃▆▃▁▁▃▃▆▆▃▁▃████▆▃▆█▆▃▁▃▃
+
+      """
+  })
+}
+
 test "a run that nobody survives prints no results" with scenarios {
   with_tool(() => {
     stderr = "tempering: every worker crashed for good before the last round\n"

@@ -1,0 +1,101 @@
+import ./cluster { Scenario }
+import ./experiment { Experiment }
+import ./model { plain_run }
+import ./replica { Entry }
+import ./samples { FewCopies, small_experiment }
+import ./worker { Plan }
+
+// On both sides of the width of a journey's picture.
+type SomeRounds = Int where 1 <= it <= 120
+
+fn recorded(experiment: Experiment, rounds: Int) -> Ledger {
+  cluster.run(Plan { experiment, rounds, workers: 1 }, Scenario {}).ledger
+}
+
+// The rows of a table, without its title and its headings.
+fn cells(printed: Str) -> List<List<Text>> {
+  printed.lines()[2..].map(line => line.words().map(word => "{word}"))
+}
+
+// What the journey table has to say of one copy, worked out from the textbook run.
+fn plain_journey(record: [List<Entry>], id: Int) -> List<Text> {
+  var rungs: List<Int> = [id], swaps = 0
+  for entries in record {
+    rung = entries.find_where(entry => entry.holder == id) else panic("it's on the ladder")
+    rungs.push(entries[rung].next_rung)
+    if entries[rung].next_rung != rung { swaps += 1 }
+  }
+
+  // Of its visits to the two ends in turn, each one to the bottom ends a trip, but for the first.
+  top = record[0].size - 1
+  var ends = rungs.filter(rung => rung == 0 or rung == top)
+  ends.dedup()
+  trips = max(ends.count(rung => rung == 0) - 1, 0)
+
+  var picture = ""
+  width = min(rungs.size, 48)
+  for column in 0..width {
+    height = F64(rungs[column * record.size / (width - 1)]) * 7.0 / F64(top)
+    picture.push_char("▁▂▃▄▅▆▇█".char_list()[height.round().to_int_clamped(0, 7)])
+  }
+
+  ["{id}", "{rungs[record.size]}", "{swaps}", "{trips}", picture]
+}
+
+test "the journey table tells where the textbook run has each copy" (
+  seed: u64,
+  copies: FewCopies,
+  rounds: SomeRounds,
+) {
+  experiment = small_experiment(seed, copies)
+  record = plain_run(experiment, rounds)
+  expect cells(journey_table(recorded(experiment, rounds)))
+    == List.filled_by(copies, id => plain_journey(record, id))
+}
+
+// The mean and the variance. The sums are exact, unlike those of the real code.
+fn moments(values: [Int]) -> (F64, F64) {
+  count = values.size
+  total = values.sum()
+  spread = count * values.sum(value => value * value) - total * total
+  (F64(total) / F64(count), F64(spread) / F64(count * count))
+}
+
+fn is_rounded(cell: Str, exact: F64, unit: F64) -> Bool {
+  cell.to_float() is some(printed) and (printed - exact).abs() <= unit / 2.0 + 1e-9
+}
+
+test "the measurement table averages the textbook run after the warm-up" (
+  seed: u64,
+  copies: FewCopies,
+  warmup: SomeRounds,
+  measured: SomeRounds,
+) {
+  experiment = small_experiment(seed, copies)
+  rounds = warmup + measured
+  record = plain_run(experiment, rounds)
+  rows = cells(measurement_table(recorded(experiment, rounds), warmup))
+  expect rows.size == copies
+
+  for rung, row in rows {
+    entries = record[warmup..].map(round => round[rung])
+    t = 2.0 * (4.0).pow(F64(rung) / F64(copies - 1))
+    (energy, energy_spread) = moments(entries.map(entry => entry.reading.energy))
+    (size, size_spread) = moments(entries.map(entry => entry.reading.magnetization.abs()))
+    numbers = [t, energy / 9.0, size / 9.0, energy_spread / 9.0 / t / t, size_spread / 9.0 / t]
+    expect row.size == 7 and row[0] == "{rung}"
+    for at, exact in numbers { expect is_rounded(row[1 + at], exact, 0.0001) }
+
+    var offers = 0
+    for round in warmup..rounds {
+      if (round + rung) % 2 == 0 and rung < copies - 1 { offers += 1 }
+    }
+
+    if offers == 0 {
+      expect row[6] == "-"
+    } else {
+      share = F64(entries.count(entry => entry.next_rung == rung + 1)) / F64(offers)
+      expect row[6].strip_suffix("%") is some(percent) and is_rounded(percent, 100.0 * share, 1.0)
+    }
+  }
+}
