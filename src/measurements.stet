@@ -15,8 +15,8 @@ pub data Measurement {
 }
 
 // Averages over the rounds after the first `warmup`.
-pub fn measure(ledger: Ledger, warmup: Size, rung: Rung) -> Measurement {
-  require warmup < ledger.rounds.size
+pub fn measure(ledger: Ledger, warmup: Int, rung: Rung) -> Measurement {
+  require 0 <= warmup < ledger.rounds.size
 
   experiment = ledger.experiment
   rounds = ledger.rounds[warmup..]

@@ -46,9 +46,21 @@ fn all_exist(outages: [Outage], workers: Int) -> Bool {
   outages.all(outage => outage.workers.all(id => id < workers))
 }
 
-pub fn Options.warmup_rounds(self) -> Size { @warmup else @rounds / 10 }
+pub fn Options.warmup_rounds(self) -> Int {
+  claim if @warmup is some(given) { result == given } else { 0 <= @rounds - 10 * result < 10 }
+
+  // There's always a round left to measure.
+  claim 0 <= result < @rounds
+
+  @warmup else @rounds / 10
+}
 
 pub fn Options.plan(self) -> Plan {
+  claim result.rounds == @rounds and result.workers == @workers
+  claim result.experiment.seed == @seed and result.experiment.copies == @copies
+  claim result.experiment.side == @side and result.experiment.sweeps == @sweeps
+  claim result.experiment.coldest == @coldest and result.experiment.hottest == @hottest
+
   experiment = Experiment {
     seed: @seed,
     side: @side,
@@ -62,6 +74,11 @@ pub fn Options.plan(self) -> Plan {
 }
 
 pub fn Options.scenario(self) -> Scenario {
+  // The results can't show that a fault was dropped here, since no fault changes them.
+  claim result.speed_changes == @speed and result.crashes == @crash and result.network.cuts == @cut
+  claim result.network.seed == @network_seed and result.network.latency == @latency
+  claim result.network.loss == @loss and result.network.duplicates == @duplicates
+
   network = Conditions {
     seed: @network_seed,
     latency: @latency,
@@ -71,4 +88,27 @@ pub fn Options.scenario(self) -> Scenario {
   }
 
   Scenario { network, speed_changes: @speed, crashes: @crash }
+}
+
+// Whether two command lines differ only in the options for the workers and their network.
+pub spec fn is_same_study(a: Options, b: Options) -> Bool {
+  a == Options {
+    ..b,
+    workers: a.workers,
+    speed: a.speed,
+    crash: a.crash,
+    latency: a.latency,
+    loss: a.loss,
+    duplicates: a.duplicates,
+    cut: a.cut,
+    network_seed: a.network_seed,
+  }
+}
+
+// Those options stay out of the experiment, its length and its warm-up.
+pub proof fn workers_stay_out(a: Options, b: Options) {
+  require is_same_study(a, b)
+
+  claim a.plan().experiment == b.plan().experiment and a.plan().rounds == b.plan().rounds
+  claim a.warmup_rounds() == b.warmup_rounds()
 }

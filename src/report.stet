@@ -9,7 +9,7 @@ import ./measurements { Measurement }
 const journey_width = 48
 const bars: List<Text> = ["▁", "▂", "▃", "▄", "▅", "▆", "▇", "█"]
 
-pub fn results(ledger: Ledger, warmup: Size) -> Text {
+pub fn results(ledger: Ledger, warmup: Int) -> Text {
   experiment = ledger.experiment
   heading = "{experiment.copies} copies of a {experiment.side} x {experiment.side} grid, "
     + "{ledger.rounds.size.with_noun("round", "rounds")} of "
@@ -18,7 +18,7 @@ pub fn results(ledger: Ledger, warmup: Size) -> Text {
   [heading, measurement_table(ledger, warmup), journey_table(ledger)].join("\n")
 }
 
-fn measurement_table(ledger: Ledger, warmup: Size) -> Text {
+fn measurement_table(ledger: Ledger, warmup: Int) -> Text {
   var rows: List<List<Text>> = [
     [
       "rung", "temperature", "energy", "magnetization", "heat capacity", "susceptibility",
