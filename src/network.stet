@@ -21,6 +21,14 @@ pub data Conditions {
 // Several round trips, so that an answer can come before its question is repeated.
 pub fn Conditions.heartbeat(self) -> Duration { max(2ms, @latency * 10) }
 
+spec fn Conditions.separates(self, now: Duration, a: WorkerId, b: WorkerId) -> Bool {
+  any cut in @cuts {
+    cut.workers.has(a) != cut.workers.has(b)
+      and now >= cut.from
+      and not (cut.until is some(end) and now >= end)
+  }
+}
+
 pub data Traffic { sent: Int = 0, lost: Int = 0, duplicated: Int = 0, grids: Int = 0 }
 
 pub type Network { conditions: Conditions, rng: random.Rng, pub readonly traffic: Traffic }
@@ -37,6 +45,21 @@ pub fn Network.carry(
   to: WorkerId,
   message: Message,
 ) -> List<Duration> {
+  claim identical(@conditions, old @conditions)
+
+  // The traffic counts what really happens.
+  claim @traffic.sent == (old @traffic).sent + Int(from != to)
+  claim @traffic.lost == (old @traffic).lost + Int(result.size == 0)
+  claim @traffic.duplicated == (old @traffic).duplicated + Int(result.size == 2)
+  claim result.size <= 2
+
+  // No message crosses a cut, and a network with no faults delivers each one once.
+  claim if @conditions.separates(now, from, to) {
+    result.is_empty()
+  } else {
+    (@conditions.loss > 0 or result.size >= 1) and (@conditions.duplicates > 0 or result.size <= 1)
+  }
+
   if from == to { return [0s] }
 
   @traffic.sent += 1
