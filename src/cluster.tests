@@ -177,3 +177,87 @@ test "whatever goes wrong, a survivor finishes the textbook run" (
   done = run(Plan { experiment, rounds: 80, workers }, random_scenario(seed, workers))
   expect entries_of(done.ledger) == plain_run(experiment, 80)
 }
+
+// The tests above would pass if no fault ever happened. Those below look at the faults themselves.
+
+test "a duplicated message reaches its worker twice" {
+  var cluster = Cluster.new(timed_plan(2), Scenario { network: Conditions { duplicates: 100 } })
+  var statuses = 0
+  while cluster.timeline.next() is some((id, happening)) and cluster.timeline.now < 2ms {
+    if id == 1 and happening is :arrival(0, :status(_)) { statuses += 1 }
+    cluster.apply(id, happening)
+  }
+
+  expect statuses == 2
+}
+
+fn is_down(scenario: Scenario, id: WorkerId, now: Duration) -> Bool {
+  scenario.crashes.any(crash => {
+    crash.workers.has(id) and crash.from <= now < (crash.until else 1000h)
+  })
+}
+
+fn speed_at(scenario: Scenario, id: WorkerId, now: Duration) -> Int {
+  changes = scenario.speed_changes.filter(change => change.worker == id and change.at <= now)
+  changes.sorted_by(change => change.at).last()?.speed else 10
+}
+
+type SomeWorkers = Int where 1 <= it <= 8
+
+test "each machine is up, beats and works just as the scenario says" (
+  seed: u64,
+  workers: SomeWorkers,
+) {
+  scenario = random_scenario(seed, workers)
+  var cluster = Cluster.new(timed_plan(workers), scenario)
+  var next_beat = List.filled(workers, 0s), earlier = 0s
+  while cluster.timeline.next() is some((id, happening)) and earlier < 90ms {
+    // Things that are due at once come one by one, so look when the clock has moved on.
+    now = cluster.timeline.now
+    if now > earlier {
+      for other, machine in cluster.machines {
+        expect (machine.worker is none) == is_down(scenario, other, earlier)
+        expect machine.worker is none or next_beat[other] >= now
+        expect cluster.job_time(other) == (1000).ceil_div(speed_at(scenario, other, earlier))
+      }
+    }
+
+    was_down = cluster.machines[id].worker is none
+    if happening is :heartbeat | :job_ends(_) { expect not was_down }
+    if happening is :heartbeat {
+      expect now == next_beat[id]
+      next_beat[id] += scenario.network.heartbeat()
+    }
+
+    cluster.apply(id, happening)
+    if was_down { next_beat[id] = now }
+    earlier = now
+  }
+}
+
+test "overlapping crashes are logged as one, and a speed outlives them" {
+  crashes: List<Outage> = [
+    Outage { workers: [0], from: 1ms, until: 3ms },
+    Outage { workers: [0], from: 2ms, until: 5ms },
+    Outage { workers: [0], from: 1h },
+  ]
+
+  speed_changes: List<SpeedChange> = [SpeedChange { worker: 0, speed: 20 }]
+  done = run(timed_plan(1), Scenario { crashes, speed_changes })
+  expect done.time == 5ms + 4ms
+  expect done.log.map(entry => entry.at) == [0s, 1ms, 5ms]
+  expect done.log.map(entry => entry.news) == [:changed_speed(20), :crashed, :restarted]
+}
+
+test "a job takes its spins times its sweeps over the speed, and a new speed waits for the next" {
+  experiment = Experiment { ..small_experiment(copies: 2), side: 5, sweeps: 41 }
+  speed_changes: List<SpeedChange> = [SpeedChange { worker: 0, speed: 25, at: 1us }]
+  done = run(Plan { experiment, rounds: 1, workers: 1 }, Scenario { speed_changes })
+  expect done.time == 103us + 41us
+}
+
+test "the two sides of a cut that never ends never join up" {
+  cuts: List<Outage> = [Outage { workers: [2, 3], from: 5ms }]
+  done = run(timed_plan(4, rounds: 300), Scenario { network: Conditions { cuts } })
+  expect placements(done).map(hosts => hosts.sorted()) == [[0, 0, 1, 1], [2, 2, 3, 3]]
+}

@@ -1,5 +1,10 @@
 // These tests run the real main on a simulated machine.
 import server/scenarios { CommandResult, run_command }
+import ./cluster { Scenario }
+import ./incidents { Outage, SpeedChange }
+import ./network { Conditions }
+import ./samples { small_experiment }
+import ./worker { Plan }
 
 const small = "--side 4 --copies 3 --sweeps 2 --rounds 12"
 
@@ -124,6 +129,24 @@ test "the account tells what happened to the workers" with scenarios {
       "   40.000 ms  worker 1 runs at speed 20",
       "   42.000 ms  worker 0 places the copies on workers 1 0 1 1",
     ]
+  })
+}
+
+test "the command runs the very faults that it was given" with scenarios {
+  plan = Plan { experiment: small_experiment(), rounds: 200, workers: 3 }
+  cuts: List<Outage> = [Outage { workers: [2], from: 30ms }]
+  scenario = Scenario {
+    network: Conditions { seed: 9, latency: 150us, loss: 7, duplicates: 40, cuts },
+    speed_changes: [SpeedChange { worker: 1, speed: 2, at: 1ms }],
+    crashes: [Outage { workers: [0], from: 3ms, until: 20ms }],
+  }
+
+  study = "--side 3 --sweeps 1 --copies 4 --coldest 2 --hottest 8 --rounds 200"
+  network = "--network-seed 9 --latency 150us --loss 7 --duplicates 40 --cut 2@30ms"
+  with_tool(() => {
+    told = run_command("{study} {network} --workers 3 --speed 1=2@1ms --crash 0@3ms..20ms").stderr
+    expect told == "\n{account(cluster.run(plan, scenario))}\n"
+    expect told.contains("worker 2 is cut off")
   })
 }
 

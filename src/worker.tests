@@ -79,6 +79,21 @@ test "an exchange is finished whichever message it loses" {
   for worker in bench.workers { expect entries_of(worker.ledger) == plain_run(experiment, 3) }
 }
 
+test "an exchange is settled once, whichever message comes again and however late" {
+  experiment = small_experiment(copies: 3)
+  var bench = Bench.new(Plan { experiment, rounds: 3, workers: 3 })
+  for _ in 0..each(0..40) { bench.step(0) }
+
+  repeated = bench.pending.filter(((_, event)) => event is :received(_, _))
+  for _ in 0..each(1, 5, 20) {
+    if not bench.pending.is_empty() { bench.step(0) }
+  }
+
+  bench.pending = repeated + bench.pending
+  bench.run((_, _) => false)
+  for worker in bench.workers { expect entries_of(worker.ledger) == plain_run(experiment, 3) }
+}
+
 test "a grid from two rounds ahead is refused, so that the worker can still finish alone" {
   experiment = small_experiment(copies: 2)
   var ahead = Bench.new(Plan { experiment, rounds: 2, workers: 1 })

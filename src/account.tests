@@ -1,0 +1,23 @@
+import ./cluster { LogEntry, Scenario }
+import ./network { Traffic }
+import ./samples { small_experiment }
+import ./worker { Plan }
+
+test "the account gives each figure of the run" {
+  plan = Plan { experiment: small_experiment(copies: 4), rounds: 3, workers: 2 }
+  run = Run {
+    ledger: cluster.run(plan, Scenario {}).ledger,
+    time: 1_234_567us,
+    log: [LogEntry { at: 2005us, worker: 1, news: :crashed }],
+    jobs: [9, 8],
+    traffic: Traffic { sent: 70, lost: 20, duplicated: 6, grids: 3 },
+  }
+
+  expect account(run).lines() == [
+    "    2.005 ms  worker 1 crashes",
+    "Finished in 1234.567 ms of simulated time",
+    "Jobs by worker: 9 8 (5 done again)",
+    "Messages: 70 sent, 20 lost, 6 duplicated",
+    "Grids sent: 3, as backups or to new hosts",
+  ]
+}
