@@ -66,9 +66,11 @@ type Cluster {
   }
 
 pub fn run(plan: Plan, scenario: Scenario) -> Run {
-  // With `ledger.ledgers_agree`, this says that the scenario has no effect on what's recorded.
+  // With `ledger.ledgers_are_identical`, this says that the scenario has no effect on the record.
   claim if succeeds {
-    result.ledger.experiment == plan.experiment and result.ledger.rounds.size == plan.rounds
+    result.ledger.experiment == plan.experiment
+      and result.ledger.rounds.size == plan.rounds
+      and result.ledger.is_between_rounds()
   }
 
   var cluster = Cluster.new(plan, scenario)
@@ -76,7 +78,7 @@ pub fn run(plan: Plan, scenario: Scenario) -> Run {
     (id, happening) = cluster.timeline.next() else fail NobodyLeft {}
     cluster.apply(id, happening)
     if cluster.machines[id].worker is some(worker) and worker.is_done() {
-      return cluster.summary(worker.ledger)
+      return cluster.summary(worker.ledger.completed())
     }
   }
 }

@@ -7,21 +7,31 @@ import io
 import ./account { account }
 import ./cluster
 import ./options { Options }
-import ./report
+import ./output
 
 fn main() -> u8 {
+  claim before cluster.run(plan, scenario) {
+    any cli.read<Options> returned given { plan == given.plan() and scenario == given.scenario() }
+  }
+
+  // With `output.workers_change_nothing`, this is rule 3 from the options to the last byte.
+  claim if result == 0 {
+    any cli.read<Options> returned given {
+      cluster.run(given.plan(), given.scenario()) returns done
+        and io.printed() == output.bytes(given, done.ledger)
+    }
+  }
+
+  // These are the only other ways to standard output.
+  claim never uses files
+  claim never uses programs
+
   options = cli.read<Options>("tempering") catch e { return cli.report(e) }
   run = cluster.run(options.plan(), options.scenario()) catch _ {
     return io.report(1, "tempering: every worker crashed for good before the last round")
   }
 
-  io.with_stdout(add => {
-    if options.csv {
-      report.write_csv(run.ledger, add)
-    } else {
-      add(report.results(run.ledger, options.warmup_rounds()))
-    }
-  }) catch e {
+  output.print(options, run.ledger) catch e {
     return io.report(3, "tempering: the results are incomplete: {e}")
   }
 

@@ -1,9 +1,8 @@
 // The results as text. They're made from the ledger alone, so they say nothing about the workers.
-import io
 import unicode
 import ./experiment { Rung }
 import ./journeys { journeys }
-import ./ledger { Ledger }
+import ./ledger { Ledger, Round }
 import ./measurements { Measurement }
 
 const journey_width = 48
@@ -67,14 +66,16 @@ fn journey_table(ledger: Ledger) -> Text {
 
 fn bar(rung: Rung, hottest: Rung) -> Text { bars[(rung * (bars.size - 1) + hottest / 2) / hottest] }
 
-// The whole ledger, with a row for each rung in each round.
-pub fn write_csv(ledger: Ledger, add: fn([u8]) fails io.Error) {
-  add("round,rung,temperature,copy,energy,magnetization,next_rung\n")
-  for round in ledger.rounds {
-    for rung, entry in round.entries {
-      temperature = ledger.experiment.temperature(rung).to_fixed(6)
-      add("{round.number},{rung},{temperature},{entry.holder},")
-      add("{entry.reading.energy},{entry.reading.magnetization},{entry.next_rung}\n")
-    }
+pub const csv_heading = "round,rung,temperature,copy,energy,magnetization,next_rung\n"
+
+// A row for each rung.
+pub fn csv_rows(round: Round) -> Text {
+  var rows = ""
+  for rung, entry in round.entries {
+    temperature = round.experiment.temperature(rung).to_fixed(6)
+    rows.add("{round.number},{rung},{temperature},{entry.holder},")
+    rows.add("{entry.reading.energy},{entry.reading.magnetization},{entry.next_rung}\n")
   }
+
+  rows
 }

@@ -19,7 +19,9 @@ expect_same_record "--side 500 --sweeps 2 --rounds 40" "--crash 1@3500ms --speed
 expect_same_record "--copies 500 --sweeps 5 --rounds 50" "--workers 32 --crash 0,5@50ms"
 expect_same_record "--side 2 --sweeps 1 --rounds 50000" "--crash 0,1@5s --crash 2,3@9s..10s"
 
-code=0
-"$PROGRAM" > /dev/full 2> err || code=$?
-[ "$code" = 3 ]
-grep -q 'the results are incomplete' err
+for format in "" --csv; do
+  code=0
+  "$PROGRAM" $format > /dev/full 2> err || code=$?
+  [ "$code" = 3 ]
+  grep -q 'the results are incomplete' err
+done

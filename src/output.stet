@@ -1,0 +1,47 @@
+// What goes to standard output, and why the workers have no part in it.
+import io
+import ./cluster
+import ./ledger { Ledger }
+import ./options { Options, is_same_study, workers_stay_out }
+import ./report
+
+pub spec fn bytes(options: Options, record: Ledger) -> [u8] {
+  if options.csv { csv(record) } else { report.results(record, options.warmup_rounds()).bytes }
+}
+
+spec fn csv(record: Ledger) -> [u8] {
+  report.csv_heading.bytes + record.rounds.flat_map(round => report.csv_rows(round).bytes)
+}
+
+pub fn print(options: Options, record: Ledger) fails io.Error {
+  claim if succeeds { io.printed() == bytes(options, record) }
+
+  if options.csv { return print_csv(record) }
+  io.with_stdout(add => add(report.results(record, options.warmup_rounds())))
+}
+
+// It goes out a round at a time, since the whole text may be large.
+fn print_csv(record: Ledger) fails io.Error {
+  claim if succeeds { io.printed() == csv(record) }
+
+  io.with_stdout(add => {
+    add(report.csv_heading)
+    for round in record.rounds { add(report.csv_rows(round)) }
+  })
+}
+
+// Two runs that finish print the same bytes, whatever their workers, faults and networks were.
+pub proof fn workers_change_nothing(a: Options, b: Options) {
+  require is_same_study(a, b)
+
+  claim if cluster.run(a.plan(), a.scenario()) returns x
+      and cluster.run(b.plan(), b.scenario()) returns y {
+    bytes(a, x.ledger) == bytes(b, y.ledger)
+  }
+
+  workers_stay_out(a, b)
+  if cluster.run(a.plan(), a.scenario()) returns x
+      and cluster.run(b.plan(), b.scenario()) returns y {
+    ledger.ledgers_are_identical(x.ledger, y.ledger)
+  }
+}
