@@ -112,6 +112,11 @@ fn Cluster.new(plan: Plan, scenario: Scenario) -> Cluster {
 }
 
 fn Cluster.apply(edit self, id: WorkerId, happening: Happening) {
+  // A worker is told the speed of its own machine.
+  claim before Cluster.deliver(_, to, event) {
+    to == id and if event is :heartbeat(time) { time == (old self).job_time(id) }
+  }
+
   match happening {
     :heartbeat => {
       @timeline.add(@heartbeat, (id, :heartbeat))

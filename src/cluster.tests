@@ -261,3 +261,18 @@ test "the two sides of a cut that never ends never join up" {
   done = run(timed_plan(4, rounds: 300), Scenario { network: Conditions { cuts } })
   expect placements(done).map(hosts => hosts.sorted()) == [[0, 0, 1, 1], [2, 2, 3, 3]]
 }
+
+test "among many workers, those that are really up get copies by their real speeds" {
+  // Workers 2, 5, 8 and 11 crash. The speeds of the others add up to 36, so each has its share.
+  speeds = [1, 8, 50, 2, 5, 50, 4, 1, 50, 10, 5, 50]
+  scenario = Scenario {
+    speed_changes: List.filled_by(12, worker => SpeedChange { worker, speed: speeds[worker] }),
+    crashes: [Outage { workers: [2, 5, 8, 11], from: 1ms }],
+  }
+
+  experiment = Experiment { ..small_experiment(), side: 10, sweeps: 2, copies: 36 }
+  done = run(Plan { experiment, rounds: 30, workers: 12 }, scenario)
+  hosts = placements(done).last() else panic("the copies were placed")
+  expect List.filled_by(12, id => hosts.count(host => host == id))
+    == [1, 8, 0, 2, 5, 0, 4, 1, 0, 10, 5, 0]
+}

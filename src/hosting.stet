@@ -11,6 +11,12 @@ fn Worker.replica(self, id: CopyId) -> edit Replica {
 }
 
 fn Worker.rebalance(edit self) {
+  claim if @peers.knows_speeds() {
+    @peers.is_fair(@placement.hosts)
+  } else {
+    @placement == old @placement
+  }
+
   candidates = @peers.candidates() else return
   hosts = rebalanced(@placement.hosts, candidates)
   if hosts == @placement.hosts { return }

@@ -2,17 +2,50 @@
 //
 // It can be wrong about who's up. That wastes work, and does no other harm.
 import ./messages { Status }
-import ./placement { Candidate, WorkerId }
+import ./placement { Candidate, JobTime, WorkerId }
 
 // How many heartbeats a worker may miss before it's taken for down.
 const patience = 5
 
 type Peer { silent_beats: Size = 0, status: Frozen<Status>? = none }
 
-pub type Peers { own_id: WorkerId, peers: List<Peer> }
+pub type Peers { pub readonly own_id: WorkerId, peers: List<Peer> }
 
 pub fn Peers.new(own_id: WorkerId, count: Size) -> Peers {
   Peers { own_id, peers: List.filled(count, Peer {}) }
+}
+
+// The terms of rule 5, which `Worker.handle` claims.
+pub spec fn Peers.count(self) -> Int { @peers.size }
+pub spec fn Peers.silence(self, id: WorkerId) -> Int { @peers.get(id)?.silent_beats else 0 }
+pub spec fn Peers.told_time(self, id: WorkerId) -> JobTime? { @peers.get(id)?.status?.job_time }
+
+pub spec fn Peers.is_taken_for_up(self, id: WorkerId) -> Bool {
+  id < @peers.size and (id == @own_id or @silence(id) <= 5)
+}
+
+pub spec fn Peers.knows_speeds(self) -> Bool {
+  every id in 0..@peers.size {
+    if @is_taken_for_up(id) { @told_time(id) is not none }
+  }
+}
+
+// Only those that seem to be up have copies. None of them would finish one more sooner than another
+// finishes what it has, and a slower one never has more than a faster one.
+pub spec fn Peers.is_fair(self, hosts: [WorkerId]) -> Bool {
+  (every host in hosts { @is_taken_for_up(host) }) and every a in 0..@peers.size {
+    every b in 0..@peers.size {
+      if @is_taken_for_up(a) and @is_taken_for_up(b) { @is_fair_between(hosts, a, b) }
+    }
+  }
+}
+
+spec fn Peers.is_fair_between(self, hosts: [WorkerId], a: WorkerId, b: WorkerId) -> Bool {
+  time_a = @told_time(a) else return false
+  time_b = @told_time(b) else return false
+  load_a = hosts.count(host => host == a)
+  load_b = hosts.count(host => host == b)
+  load_a * time_a <= (load_b + 1) * time_b and (time_a <= time_b or load_a <= load_b)
 }
 
 pub fn Peers.beat(edit self) {
@@ -31,6 +64,9 @@ fn Peers.seems_up(self, id: WorkerId) -> Bool {
 
 // The lowest-numbered worker that seems to be up.
 pub fn Peers.keeper(self) -> WorkerId {
+  claim if @own_id < @peers.size { @is_taken_for_up(result) }
+  claim every id in 0..result { not @is_taken_for_up(id) }
+
   for id in 0..@own_id {
     if @seems_up(id) { return id }
   }
@@ -50,6 +86,22 @@ pub fn Peers.neighbor(self) -> WorkerId? {
 
 // The workers that seem to be up, or none until they have all told their speeds.
 pub fn Peers.candidates(self) -> List<Candidate>? {
+  claim (result is not none) == @knows_speeds()
+
+  // Nobody else is there, and each has the speed that it told itself.
+  claim if result is some(found) {
+    every worker in found {
+      @is_taken_for_up(worker.id) and @told_time(worker.id) == worker.job_time
+    }
+  }
+
+  // Nobody is left out.
+  claim if result is some(found) {
+    every id in 0..@peers.size {
+      if @is_taken_for_up(id) { found.any(worker => worker.id == id) }
+    }
+  }
+
   var candidates = List<Candidate>()
   for id, peer in @peers {
     if @seems_up(id) {

@@ -51,6 +51,7 @@ pub type Worker {
   actions: List<Action> = [],
 }
   claim @ledger.experiment == @plan.experiment
+  claim @peers.own_id == @id and @peers.count() == @plan.workers
 
 pub fn Worker.new(id: WorkerId, plan: Plan) -> Worker {
   claim result.plan == plan
@@ -71,6 +72,36 @@ pub fn Worker.is_done(self) -> Bool { @ledger.open_round() == @plan.rounds }
 
 pub fn Worker.handle(edit self, event: Event) -> List<Action> {
   claim @plan == old @plan
+
+  // It counts each worker's silence in its own heartbeats, and any message ends that silence.
+  claim every id in 0..@plan.workers {
+    @peers.silence(id) == match event {
+      :heartbeat(_) => (old @peers).silence(id) + 1
+      :received(from, _) if from == id => 0
+      else => (old @peers).silence(id)
+    }
+  }
+
+  // It tells its own speed, and knows each worker's by that worker's latest status.
+  claim before Worker.send(_, _, message) {
+    if message is :status(status) { event == :heartbeat(status.job_time) }
+  }
+
+  claim every id in 0..@plan.workers {
+    @peers.told_time(id) == match event {
+      :received(from, :status(status)) if from == id => some(status.job_time)
+      else => (old @peers).told_time(id)
+    }
+  }
+
+  // A keeper places the copies at each heartbeat. Anyone else only takes a placement as it's told.
+  claim match event {
+    :heartbeat(_) if @peers.keeper() == @id and @peers.knows_speeds() =>
+      @peers.is_fair(@placement.hosts)
+    :received(_, :status(status)) if status.placement.supersedes(old @placement) =>
+      @placement == status.placement
+    else => @placement == old @placement
+  }
 
   match event {
     :heartbeat(job_time) => @beat(job_time)

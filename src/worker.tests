@@ -104,3 +104,15 @@ test "a grid from two rounds ahead is refused, so that the worker can still fini
   fresh.beat(2)
   expect entries_of(fresh.workers[0].ledger) == plain_run(experiment, 2)
 }
+
+test "every worker takes up just the copies that the keeper gave it" {
+  var bench = Bench.new(Plan { experiment: small_experiment(copies: 6), rounds: 1, workers: 3 })
+  bench.pending.clear()
+  for _ in 0..2 {
+    for id, job_time in [6, 2, 3] { bench.pending.push((id, :heartbeat(job_time))) }
+    bench.run((_, _) => false)
+  }
+
+  expect bench.workers.all(worker => worker.placement.hosts == [1, 1, 2, 0, 1, 2])
+  expect bench.workers.map(worker => worker.hosted) == [[3], [0, 1, 4], [2, 5]]
+}
