@@ -28,3 +28,37 @@ test "sweeps visit the states of a 2 by 2 grid as often as Boltzmann says" {
 
   expect (F64(total) / 20_000.0 - exact).abs() < 0.15
 }
+
+// The heat bath as a textbook gives it. The textbook run shares the real grid, so it can't see a
+// mistake in that.
+fn plain_swept(grid: Grid, temperature: F64, sweeps: Int, seed: u64) -> List<Bool> {
+  n = grid.side
+  var spins = grid.is_up.map(is_up => if is_up { 1 } else { -1 }), rng = random.new(seed)
+  for step in 0..sweeps * n * n {
+    (row, column) = (step / n % n, step % n)
+    around = [(1, 0), (n - 1, 0), (0, 1), (0, n - 1)]
+    field = around.sum(((down, right)) => spins[(row + down) % n * n + (column + right) % n])
+    weight_up = (F64(field) / temperature).exp()
+    weight_down = (-F64(field) / temperature).exp()
+    spins[row * n + column] = if rng.float() < weight_up / (weight_up + weight_down) {
+      1
+    } else {
+      -1
+    }
+  }
+
+  spins.map(spin => spin == 1)
+}
+
+type SmallSide = Int where 2 <= it <= 7
+type FewSweeps = Int where 1 <= it <= 25
+
+test "each sweep draws every spin once, by its Boltzmann weight" (
+  seed: u64,
+  side: SmallSide,
+  sweeps: FewSweeps,
+) {
+  temperature = each(0.5, 2.3, 10.0)
+  grid = Grid.random(side, ~seed)
+  expect grid.swept(temperature, sweeps, seed).is_up == plain_swept(grid, temperature, sweeps, seed)
+}

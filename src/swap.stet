@@ -23,6 +23,12 @@ pub fn next_rung(
   energy: Int,
   partner_energy: Int,
 ) -> Rung {
+  // Partners that never swapped would agree too. But a lower energy always moves down, as does a
+  // tie.
+  claim if partner(experiment, round, rung) < rung and energy <= partner_energy {
+    result == rung - 1
+  }
+
   other = partner(experiment, round, rung)
   is_swapped = if rung < other {
     is_accepted(experiment, round, rung, energy, partner_energy)
@@ -57,4 +63,13 @@ pub proof fn partners_agree(experiment: Experiment, round: Size, a: Rung, at_a: 
   spec next_b = next_rung(experiment, round, b, at_b, at_a)
   claim partner(experiment, round, b) == a
   claim (next_a == b and next_b == a) or (next_a == a and next_b == b)
+}
+
+// The ladder has no break that a copy can't cross: any two neighbors are partners every other
+// round.
+pub proof fn neighbors_meet(experiment: Experiment, round: Size, next: Size, rung: Rung) {
+  require next == round + 1 and rung + 1 < experiment.copies
+
+  claim (partner(experiment, round, rung) == rung + 1)
+    != (partner(experiment, next, rung) == rung + 1)
 }
