@@ -2,7 +2,7 @@
 //
 // It can be wrong about who's up. That wastes work, and does no other harm.
 import ./messages { Status }
-import ./placement { Candidate, JobTime, WorkerId }
+import ./placement { Candidate, JobTime, WorkerId, is_in_order }
 
 // How many heartbeats a worker may miss before it's taken for down.
 const patience = 5
@@ -95,7 +95,8 @@ pub fn Peers.candidates(self) -> List<Candidate>? {
     }
   }
 
-  // Nobody is left out.
+  // Nobody is there twice, or left out.
+  claim if result is some(found) { is_in_order(found) }
   claim if result is some(found) {
     every id in 0..@peers.size {
       if @is_taken_for_up(id) { found.any(worker => worker.id == id) }

@@ -28,12 +28,21 @@ pub spec fn load(hosts: [WorkerId], worker: Candidate) -> Int {
   hosts.count(host => host == worker.id)
 }
 
+// So no worker is there twice. One with two speeds could pass a copy to itself forever.
+pub spec fn is_in_order(candidates: [Candidate]) -> Bool {
+  every j in 0..candidates.size {
+    every i in 0..j { candidates[i].id < candidates[j].id }
+  }
+}
+
 // Gives each copy whose host is gone to the worker that would finish it soonest, and then relieves
 // the last worker to finish for as long as that helps. Other copies stay, since grids are costly to
 // move.
 pub fn rebalanced(current: [WorkerId], candidates: [Candidate]) -> List<WorkerId> {
   require not candidates.is_empty()
+  proved require is_in_order(candidates)
 
+  claim terminates
   claim result.size == current.size
   claim every host in result { candidates.any(worker => worker.id == host) }
 
@@ -59,13 +68,17 @@ pub fn rebalanced(current: [WorkerId], candidates: [Candidate]) -> List<WorkerId
   }
 
   loop {
+    decreases total_wait(hosts, candidates)
+
     giver = candidates.max_by(worker => finish_time(hosts, worker, 0)) else panic("there's one")
     taker = soonest_with_one_more(hosts, candidates)
     prove every b in candidates { finish_time(hosts, taker, 1) <= finish_time(hosts, b, 1) }
     if finish_time(hosts, giver, 0) <= finish_time(hosts, taker, 1) { return hosts }
 
     id = hosts.find(giver.id) else panic("the last to finish has a copy")
+    spec before = hosts
     hosts[id] = taker.id
+    proof move_changes_wait(before, hosts, id, giver, taker, candidates)
   }
 }
 
@@ -77,4 +90,41 @@ fn finish_time(hosts: [WorkerId], worker: Candidate, extra: u8) -> i128 {
   claim result == (load(hosts, worker) + extra) * worker.job_time
 
   i128(hosts.count(host => host == worker.id) + extra) * worker.job_time
+}
+
+// Twice the sum of the times at which the copies are finished. Every move makes it smaller.
+spec fn total_wait(hosts: [WorkerId], candidates: [Candidate]) -> Int {
+  claim result >= 0
+
+  last = candidates.last() else return 0
+  total_wait(hosts, candidates[..candidates.size - 1]) + wait(load(hosts, last), last.job_time)
+}
+
+spec fn wait(copies: Int, job_time: Int) -> Int { copies * (copies + 1) * job_time }
+
+// A move takes away the giver's last finishing time, and adds one to the taker's.
+proof fn move_changes_wait(
+  before: [WorkerId],
+  after: [WorkerId],
+  id: Int,
+  giver: Candidate,
+  taker: Candidate,
+  candidates: [Candidate],
+) {
+  require is_in_order(candidates) and giver.id != taker.id
+  require 0 <= id < before.size
+    and before[id] == giver.id
+    and after == before.with_item_at(id, taker.id)
+  require every worker in candidates {
+    (worker.id != giver.id or worker == giver) and (worker.id != taker.id or worker == taker)
+  }
+
+  claim total_wait(after, candidates)
+    == total_wait(before, candidates)
+      - (if candidates.has(giver) { 2 * load(before, giver) * giver.job_time } else { 0 })
+      + (if candidates.has(taker) { 2 * (load(before, taker) + 1) * taker.job_time } else { 0 })
+
+  if candidates.size > 0 {
+    move_changes_wait(before, after, id, giver, taker, candidates[..candidates.size - 1])
+  }
 }
