@@ -116,3 +116,52 @@ test "every worker takes up just the copies that the keeper gave it" {
   expect bench.workers.all(worker => worker.placement.hosts == [1, 1, 2, 0, 1, 2])
   expect bench.workers.map(worker => worker.hosted) == [[3], [0, 1, 4], [2, 5]]
 }
+
+test "each copy is backed up on the next worker every 32 rounds" {
+  var bench = Bench.new(Plan { experiment: small_experiment(copies: 3), rounds: 70, workers: 3 })
+  bench.run((_, event) => event is :received(_, :grid(_)))
+
+  backups = bench.pending.map(((to, event)) => {
+    :received(_, :grid(replica)) = event else panic("only grids were held")
+    (Int(replica.round), Int(replica.id), Int(to))
+  })
+
+  expect backups.sorted()
+    == [(32, 0, 1), (32, 1, 2), (32, 2, 0), (64, 0, 1), (64, 1, 2), (64, 2, 0)]
+}
+
+test "a host that's behind asks for the grid at each heartbeat, until one comes" {
+  plan = Plan { experiment: small_experiment(copies: 2), rounds: 5, workers: 2 }
+  var bench = Bench.new(plan)
+  bench.beat(2)
+  bench.workers[0].replicas[1] = bench.workers[1].replica(1)
+  bench.workers[1].replicas[1] = Replica.new(plan.experiment, 1)
+
+  // Its first requests are lost. Its job never ends, so it can't catch up by replaying.
+  for _ in 0..2 {
+    for id in 0..2 { bench.pending.push((id, :heartbeat(1))) }
+    bench.run((_, event) => event is :finished(_) | :received(_, :want_grid(_)))
+    bench.pending.clear()
+  }
+
+  expect bench.workers[1].replica(1).round == 0
+  bench.beat(1)
+  expect bench.workers[1].replica(1).round == 5
+}
+
+test "the copy that's furthest behind is swept first" {
+  var bench = Bench.new(Plan { experiment: small_experiment(copies: 4), rounds: 3, workers: 1 })
+  var swept = List<Size>()
+  while not bench.pending.is_empty() {
+    if bench.pending[0].1 is :finished(job) { swept.push(job.round) }
+    bench.step(0)
+  }
+
+  expect swept == [0, 0, 0, 0, 1, 1, 1, 1, 2, 2, 2, 2]
+}
+
+test "offers are forgotten once their round is complete" {
+  var bench = Bench.new(Plan { experiment: small_experiment(), rounds: 10, workers: 2 })
+  bench.beat(1)
+  expect bench.workers.all(worker => worker.is_done() and worker.offers.is_empty())
+}
