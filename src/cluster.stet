@@ -112,9 +112,13 @@ fn Cluster.new(plan: Plan, scenario: Scenario) -> Cluster {
 }
 
 fn Cluster.apply(edit self, id: WorkerId, happening: Happening) {
-  // A worker is told the speed of its own machine.
+  // A worker is told the speed of its own machine, and who really sent a message.
   claim before Cluster.deliver(_, to, event) {
-    to == id and if event is :heartbeat(time) { time == (old self).job_time(id) }
+    to == id and match event {
+      :heartbeat(time) => time == (old self).job_time(id)
+      :finished(job) => happening == :job_ends(job)
+      :received(from, _) => happening is :arrival(sender, _) and from == sender
+    }
   }
 
   match happening {
@@ -157,6 +161,10 @@ fn Cluster.restart(edit self, id: WorkerId) {
 }
 
 fn Cluster.deliver(edit self, id: WorkerId, event: Event) {
+  claim before Timeline<(WorkerId, Happening)>.add(_, _, due) {
+    if due.1 is :arrival(from, _) { from == id }
+  }
+
   edit worker = @machines[id].worker else return
   for action in worker.handle(event) {
     match action {

@@ -162,6 +162,13 @@ fn Worker.beat(edit self, job_time: JobTime) {
 fn Worker.send(edit self, to: WorkerId, take message: Message) { @actions.push(:send(to, message)) }
 
 fn Worker.broadcast(edit self, message: Message) {
+  // A worker that was left out would take this one for down.
+  claim every other in 0..@plan.workers {
+    if other != @id {
+      @actions.any(action => action is :send(to, _) and to == other)
+    }
+  }
+
   for to in 0..@plan.workers {
     if to != @id { @send(to, message) }
   }
