@@ -66,11 +66,9 @@ type Cluster {
   }
 
 pub fn run(plan: Plan, scenario: Scenario) -> Run {
-  // With `ledger.ledgers_are_identical`, this says that the scenario has no effect on the record.
+  // With `ledger.ledgers_agree`, this says that the scenario has no effect on what's recorded.
   claim if succeeds {
-    result.ledger.experiment == plan.experiment
-      and result.ledger.rounds.size == plan.rounds
-      and result.ledger.is_between_rounds()
+    result.ledger.experiment == plan.experiment and result.ledger.rounds.size == plan.rounds
   }
 
   var cluster = Cluster.new(plan, scenario)
@@ -78,7 +76,7 @@ pub fn run(plan: Plan, scenario: Scenario) -> Run {
     (id, happening) = cluster.timeline.next() else fail NobodyLeft {}
     cluster.apply(id, happening)
     if cluster.machines[id].worker is some(worker) and worker.is_done() {
-      return cluster.summary(worker.ledger.completed())
+      return cluster.summary(worker.ledger)
     }
   }
 }

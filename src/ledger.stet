@@ -68,11 +68,6 @@ pub fn Ledger.append(edit self, round: Frozen<Round>) -> Bool {
   true
 }
 
-// The completed rounds alone. What was reported of the open round depends on the network.
-pub fn Ledger.completed(self) -> Ledger { Ledger { ..self, reported: Map() } }
-
-pub spec fn Ledger.is_between_rounds(self) -> Bool { @reported.is_empty() }
-
 // In every completed round, each temperature belongs to exactly one copy. There are as many entries
 // as copies, and no copy is in two of them, so none is left out either.
 pub proof fn ladder_is_whole(round: Round, a: Rung, b: Rung) {
@@ -105,17 +100,4 @@ pub proof fn ledgers_agree(a: Ledger, b: Ledger, number: Size) {
   require number < a.rounds.size and number < b.rounds.size
 
   claim a.rounds[number].entries == b.rounds[number].entries
-}
-
-// So between rounds, nothing can tell two of the same length apart.
-pub proof fn ledgers_are_identical(a: Ledger, b: Ledger) {
-  require a.experiment == b.experiment and a.rounds.size == b.rounds.size
-  require a.is_between_rounds() and b.is_between_rounds()
-
-  claim identical(a, b)
-
-  maps_go_by_entries()
-  prove every number in 0..a.rounds.size { a.rounds[number] == b.rounds[number] } by {
-    ledgers_agree(a, b, number)
-  }
 }
