@@ -32,6 +32,9 @@
   more than five is taken for down.
 - Each copy's grid is backed up on the next worker every 32 rounds. A grid takes a microsecond
   longer to arrive for each 100 spins.
-- Placement counts only the time spent sweeping, and not the time spent on messages.
+- Placement counts only the time spent sweeping, and not the time spent on messages. A job's time is
+  rounded up to a microsecond and copies are whole, so workers of different speeds can tie.
+- The copies are first dealt out in turn. The keeper moves none while a worker that seems to be up
+  hasn't told its speed.
 - The side, copies, sweeps, workers and temperatures stop at a million, to keep the arithmetic in
   range. Time or memory runs out well before the largest side, copies or workers.

@@ -42,23 +42,44 @@ Every random draw comes from the seed, the round and the rung. So work that's do
 hosts or two keepers, comes out the same, and no election is needed.
 
 ## What's proved
-These hold for every experiment, whatever the workers and the network do.
+These hold for every experiment, whatever the workers and the network do. They start from the
+options once those have been read, and say nothing of a run that panics or never ends.
 
-- In every completed round, each temperature belongs to exactly one copy.
-- Given each other's energies, two partners either trade rungs or both stay. No recorded swap is
-  one-sided, and the next round finds each copy on the rung that it moved to.
-- Any two runs of one experiment that finish record the same energies, magnetizations and swaps.
-  The tables and the CSV are made from that record, and making them is only tested.
-- A new placement gives every copy to one of the workers that the keeper chose from. No worker could
-  finish one more copy sooner than another finishes those it has, and a slower worker never has more
-  than a faster one. Finding out who's up, and how fast they are, is only tested.
+- **The ladder.** In every completed round of the record, each temperature belongs to exactly one
+  copy.
+- **Swaps.** Given each other's energies, two partners either trade rungs or both stay. No recorded
+  swap is one-sided, and the next round finds each copy on the rung that it moved to. Any two
+  neighboring rungs are partners every other round, and they always swap unless the hotter copy has
+  the higher energy.
+- **The same results.** Two commands that differ only in `--workers`, `--speed`, `--crash`, `--cut`,
+  `--latency`, `--loss`, `--duplicates` and `--network-seed` print the same bytes to standard output,
+  if both exit with 0. What's printed depends on the record, the warm-up and `--csv` alone. That it's
+  the right text for that record is only tested.
+- **Options.** The simulation is given the experiment and the faults of the options, unchanged. The
+  warm-up is the one that was asked for, or else a tenth of the rounds, rounded down.
+- **The network** lets no message across a cut, and loses or repeats no other unless it's asked to.
+  Its counts of sent, lost and duplicated messages are those of the arrivals that it chose. Bringing
+  about those arrivals, the crashes and the changes of speed is only tested.
+- **Who seems to be up.** A worker takes another for up until it has heard nothing from it for more
+  than five of its own heartbeats. It tells only its own machine's speed, and knows each worker's by
+  the last that it heard from that worker. That this view catches up with the truth is only tested.
+- **Placement.** At each heartbeat, a keeper that has heard the speeds of all who seem to be up puts
+  every copy on one of them. By those speeds, none could finish one more copy sooner than another
+  finishes those it has, and a slower one never has more than a faster one. Working that out always
+  ends. Otherwise a worker's placement only changes to a newer one that it's told of. That the news
+  spreads, and that workers take up their copies, is only tested.
 
 ## What's only tested
 - That a run finishes if one worker survives, under random mixes of crashes, restarts, cuts, speed
   changes, and lost, repeated or reordered messages. Each run is compared with a textbook version.
-- The physics. Measurements are compared with exact sums for a 3 by 3 grid and with Onsager's
-  solution, and the chance of a swap with the Metropolis rule.
-- That rebalancing ends, and that handovers and backups keep the repeated work small.
+- That the faults really happen: when each machine is down, how fast it works, how often messages
+  are lost or repeated, and how long they take.
+- The physics. Sweeps are compared with a plain heat bath, measurements with exact sums for a 3 by 3
+  grid and with Onsager's solution, and the chance of an uphill swap with the Metropolis rule.
+- The text. Every cell of the two tables is compared with one worked out from the textbook run. The
+  CSV and the account are compared with examples.
+- Reading the command line: the options' names and defaults, and what's refused.
+- That handovers and backups keep the repeated work small.
 
 Indexes and arithmetic that the compiler can't prove safe are checked as the program runs.
 
