@@ -117,6 +117,16 @@ test "after a crash, only the rounds since the last backup are replayed" {
   expect placements(done).size == 1 and done.jobs.sum() <= 4 * 300 + 32 + 5
 }
 
+test "backups count even if the keeper completes rounds faster than the news of them travels" {
+  speed_changes: List<SpeedChange> = [SpeedChange { worker: 0, speed: 500 }]
+  crashes: List<Outage> = [Outage { workers: [0], from: 10ms }]
+  done = run(timed_plan(2, rounds: 2000), Scenario { speed_changes, crashes })
+
+  // A round takes 8 microseconds, so the survivor's ledger may be a heartbeat or 250 rounds behind.
+  // It does those again, and at most 32 before them. It had also begun a few before the first move.
+  expect done.jobs.sum() <= 4 * (2000 + 250 + 32) + 20
+}
+
 test "swaps move no grids" {
   done = run(Plan { experiment: small_experiment(), rounds: 31, workers: 4 }, Scenario {})
   expect done.traffic.grids == 0
