@@ -1,3 +1,4 @@
+import random
 import ./model { entries_of, plain_run }
 import ./samples { small_experiment }
 
@@ -128,6 +129,31 @@ test "each copy is backed up on the next worker every 32 rounds" {
 
   expect backups.sorted()
     == [(32, 0, 1), (32, 1, 2), (32, 2, 0), (64, 0, 1), (64, 1, 2), (64, 2, 0)]
+}
+
+test "no grid that reaches a worker is wasted, whatever it overtook on the way" (seed: u64) {
+  var rng = random.new(seed)
+  var bench = Bench.new(Plan { experiment: small_experiment(seed), rounds: 70, workers: 3 })
+  job_times = [rng.between(1, 9), rng.between(1, 9), rng.between(1, 9)]
+  var delivered = List<(WorkerId, Frozen<Replica>)>()
+  while not bench.workers.all(worker => worker.is_done()) {
+    for id, job_time in job_times { bench.pending.push((id, :heartbeat(job_time))) }
+    while not bench.pending.is_empty() {
+      index = rng.below(bench.pending.size)
+      if bench.pending[index] is (to, :received(_, :grid(grid))) { delivered.push((to, grid)) }
+      bench.step(index)
+
+      // Once it has recorded the rounds before a grid, it has that grid or a later one.
+      for (to, grid) in delivered {
+        worker = bench.workers[to]
+        if grid.round <= worker.ledger.open_round() {
+          expect (worker.replicas.get(grid.id)?.round else 0) >= grid.round
+        }
+      }
+    }
+  }
+
+  expect delivered.size >= 4
 }
 
 test "a host that's behind asks for the grid at each heartbeat, until one comes" {
