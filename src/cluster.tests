@@ -122,9 +122,9 @@ test "backups count even if the keeper completes rounds faster than the news of 
   crashes: List<Outage> = [Outage { workers: [0], from: 10ms }]
   done = run(timed_plan(2, rounds: 2000), Scenario { speed_changes, crashes })
 
-  // A round takes 8 microseconds, so the survivor's ledger may be a heartbeat or 250 rounds behind.
-  // It does those again, and at most 32 before them. It had also begun a few before the first move.
-  expect done.jobs.sum() <= 4 * (2000 + 250 + 32) + 20
+  // All that the keeper sent arrives. So the survivor does again the round that was open, and at
+  // most 32 before it. A few more jobs are done twice when the copies first move.
+  expect done.jobs.sum() <= 4 * (2000 + 1 + 32) + 20
 }
 
 test "swaps move no grids" {

@@ -156,6 +156,24 @@ test "no grid that reaches a worker is wasted, whatever it overtook on the way" 
   expect delivered.size >= 4
 }
 
+test "a worker records every round that it's told of, in any order and however often" (seed: u64) {
+  plan = Plan { experiment: small_experiment(), rounds: 8, workers: 2 }
+  var bench = Bench.new(plan)
+  bench.run((_, _) => false)
+  rounds = bench.workers[0].ledger.rounds
+
+  var rng = random.new(seed), listener = Worker.new(1, plan), told = Set<Int>()
+  while told.size < rounds.size {
+    first = rng.below(rounds.size)
+    news = rounds[first..].first_items(rng.between(1, 3))
+    for round in news { told.add(round.number) }
+    _ = listener.handle(:received(0, :rounds(copy news)))
+
+    first_gap = rounds.find_where(round => not told.has(round.number)) else rounds.size
+    expect listener.ledger.rounds == rounds[..first_gap]
+  }
+}
+
 test "a host that's behind asks for the grid at each heartbeat, until one comes" {
   plan = Plan { experiment: small_experiment(copies: 2), rounds: 5, workers: 2 }
   var bench = Bench.new(plan)
