@@ -30,8 +30,8 @@
 - A cut loses the messages that are sent across it while it lasts. Each side carries on by itself.
 - Heartbeats are 2 ms apart, or ten times the latency if that's longer. A worker that's silent for
   more than five is taken for down.
-- Each copy's grid is backed up on the next worker every 32 rounds. A grid takes a microsecond
-  longer to arrive for each 100 spins.
+- Each copy's grid is backed up on the next worker every 32 rounds. A backup that the network loses
+  isn't sent again. A grid takes a microsecond longer to arrive for each 100 spins.
 - Placement counts only the time spent sweeping, and not the time spent on messages. A job's time is
   rounded up to a microsecond and copies are whole, so workers of different speeds can tie.
 - The copies are first dealt out in turn. The keeper moves none while a worker that seems to be up

@@ -74,14 +74,20 @@ fn Worker.collect(edit self, outcome: Outcome) {
   @record([round])
 }
 
+// A round can overtake those before it, and then it waits for them.
 fn Worker.record(edit self, rounds: [Frozen<Round>]) {
-  var is_news = false
   for round in rounds {
+    if round.number >= @ledger.open_round() { @early_rounds[round.number] = round }
+  }
+
+  var is_news = false
+  while @early_rounds.swap_remove(@ledger.open_round()) is some(round) {
     if @ledger.append(round) { is_news = true }
   }
 
   if not is_news { return }
   open_round = @ledger.open_round()
   @offers.retain((_, offer) => offer.round >= open_round)
+  for replica in replace(edit @early_grids, []) { @keep(replica) }
   for id in copy @hosted { @negotiate(id) }
 }

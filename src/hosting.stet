@@ -65,13 +65,13 @@ fn Worker.send_grid(edit self, to: WorkerId, id: CopyId) {
   @send(to, :grid(Frozen.of(@replica(id))))
 }
 
-fn Worker.keep(edit self, replica: Replica) {
+fn Worker.keep(edit self, replica: Frozen<Replica>) {
   if @replicas.get(replica.id) is some(own) and own.round >= replica.round { return }
 
   // A copy only remembers one outcome. If it were any further ahead, and those who completed the
-  // open round crashed, it couldn't help to complete that round again.
-  if replica.round > @ledger.open_round() + 1 { return }
+  // open round crashed, it couldn't help to complete that round again. So it has to wait.
+  if replica.round > @ledger.open_round() + 1 { return @early_grids.push(replica) }
 
-  @replicas[replica.id] = replica
+  @replicas[replica.id] = replica.value
   if @host(replica.id) == @id { @repeat(replica.id) }
 }

@@ -44,8 +44,10 @@ pub type Worker {
   peers: Peers,
   placement: Placement,
   hosted: List<CopyId> = [],
-  replicas: Map<CopyId, Replica> = Map(),    // also backups, and those that it used to host
+  replicas: Map<CopyId, Replica> = Map(),  // also backups, and those that it used to host
   offers: Map<(Size, Rung), Offer> = Map(),  // by round and rung, until that round is complete
+  early_rounds: Map<Size, Frozen<Round>> = Map(),  // by number, until the ledger reaches them
+  early_grids: List<Frozen<Replica>> = [],  // likewise
   round_at_last_beat: Size? = none,
   is_busy: Bool = false,
   actions: List<Action> = [],
@@ -130,7 +132,7 @@ fn Worker.receive(edit self, from: WorkerId, message: Message) {
     :want_rounds(first) => if first < @ledger.open_round() {
       @send(from, :rounds(copy @ledger.rounds[first..]))
     }
-    :grid(replica) => @keep(replica.value)
+    :grid(replica) => @keep(replica)
     :want_grid(id) => if @replicas.has(id) { @send_grid(from, id) }
   }
 }

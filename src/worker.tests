@@ -95,7 +95,7 @@ test "an exchange is settled once, whichever message comes again and however lat
   for worker in bench.workers { expect entries_of(worker.ledger) == plain_run(experiment, 3) }
 }
 
-test "a grid from two rounds ahead is refused, so that the worker can still finish alone" {
+test "a grid from two rounds ahead waits, so that the worker can still finish alone" {
   experiment = small_experiment(copies: 2)
   var ahead = Bench.new(Plan { experiment, rounds: 2, workers: 1 })
   ahead.beat(1)
@@ -153,7 +153,7 @@ test "no grid that reaches a worker is wasted, whatever it overtook on the way" 
     }
   }
 
-  expect delivered.size >= 4
+  expect delivered.size >= 4 and bench.workers.all(worker => worker.early_grids.is_empty())
 }
 
 test "a worker records every round that it's told of, in any order and however often" (seed: u64) {
@@ -172,6 +172,8 @@ test "a worker records every round that it's told of, in any order and however o
     first_gap = rounds.find_where(round => not told.has(round.number)) else rounds.size
     expect listener.ledger.rounds == rounds[..first_gap]
   }
+
+  expect listener.early_rounds.is_empty()
 }
 
 test "a host that's behind asks for the grid at each heartbeat, until one comes" {
