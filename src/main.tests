@@ -132,6 +132,20 @@ test "the account tells what happened to the workers" with scenarios {
   })
 }
 
+fn news_of_cuts(cuts: Str) -> List<Text> {
+  lines = run_command("--copies 4 --sweeps 4 --rounds 200 {cuts}").stderr.lines()
+  lines.filter(line => line.contains(" is ")).map(line => "{line.trim()}")
+}
+
+test "the account calls a worker cut off for just as long as it is" with scenarios {
+  with_tool(() => {
+    expect news_of_cuts("--cut 1@10ms --cut 1@20ms..30ms") == ["10.000 ms  worker 1 is cut off"]
+    expect news_of_cuts("--cut 1,1@10ms..30ms")
+      == ["10.000 ms  worker 1 is cut off", "30.000 ms  worker 1 is reconnected"]
+    expect news_of_cuts("--cut 0,1,2,3@10ms..30ms") == []
+  })
+}
+
 test "the command runs the very faults that it was given" with scenarios {
   plan = Plan { experiment: small_experiment(), rounds: 200, workers: 3 }
   cuts: List<Outage> = [Outage { workers: [2], from: 30ms }]
