@@ -245,6 +245,43 @@ test "each machine is up, beats and works just as the scenario says" (
   }
 }
 
+// Who is cut off at `now`, for someone who reads the log that far.
+fn said_to_be_cut_off(log: [LogEntry], now: Duration) -> Set<WorkerId> {
+  var found = Set<WorkerId>()
+  for entry in log.filter(entry => entry.at <= now) {
+    if entry.news is :cut_off {
+      expect not found.has(entry.worker)
+      found.add(entry.worker)
+    } else if entry.news is :reconnected {
+      expect found.has(entry.worker)
+      found.swap_remove(entry.worker)
+    }
+  }
+
+  found
+}
+
+test "the log's cuts are those that messages really meet" (seed: u64, workers: FewWorkers) {
+  cuts = random_scenario(seed, workers).network.cuts
+  scenario = Scenario { network: Conditions { cuts } }
+  done = run(timed_plan(workers, rounds: 200), scenario)
+
+  var network = Network.new(scenario.network)
+  for now in cuts.map(cut => cut.from) + cuts.filter_map(cut => cut.until) {
+    if now >= done.time { continue }
+    cut_off = said_to_be_cut_off(done.log, now)
+    for from in 0..workers {
+      var unreached = Set<WorkerId>()
+      for to in 0..workers {
+        if network.carry(now, from, to, :want_grid(0)).is_empty() { unreached.add(to) }
+      }
+
+      // One that's said to be cut off lacks somebody, and the rest can all reach each other.
+      expect if cut_off.has(from) { unreached.size > 0 } else { cut_off.has_all(unreached) }
+    }
+  }
+}
+
 test "overlapping crashes are logged as one, and a speed outlives them" {
   crashes: List<Outage> = [
     Outage { workers: [0], from: 1ms, until: 3ms },
