@@ -28,6 +28,8 @@
 - A worker whose crashes overlap is down until the last one ends. Its speed outlives a crash, and a
   change of speed applies from its next job.
 - A cut loses the messages that are sent across it while it lasts. Each side carries on by itself.
+  The account calls a worker cut off until the last cut that names it ends. A cut that names every
+  worker separates nobody, and isn't in the account.
 - Heartbeats are 2 ms apart, or ten times the latency if that's longer. A worker that's silent for
   more than five is taken for down.
 - Each copy's grid is backed up on the next worker every 32 rounds. A backup that the network loses

@@ -40,6 +40,7 @@ pub data Run {
 type Machine {
   worker: Worker?,    // none while it's down
   outages: Size = 0,  // They may overlap, and it's down until the last one ends.
+  cuts: Size = 0,     // likewise
   speed: Speed = usual_speed,
   jobs: Int = 0,
 }
@@ -51,7 +52,8 @@ type Happening =
   | change_speed(Speed)
   | outage_begins
   | outage_ends
-  | note(News)
+  | cut_begins
+  | cut_ends
 
 type Cluster {
   plan: Plan,
@@ -96,9 +98,11 @@ fn Cluster.new(plan: Plan, scenario: Scenario) -> Cluster {
 
   // The network makes the cuts itself. These only put them in the log.
   for cut in scenario.network.cuts {
+    // A cut that names every worker separates nobody.
+    if Set.of(cut.workers).size == plan.workers { continue }
     for id in cut.workers {
-      timeline.add(cut.from, (id, :note(:cut_off)))
-      if cut.until is some(end) { timeline.add(end, (id, :note(:reconnected))) }
+      timeline.add(cut.from, (id, :cut_begins))
+      if cut.until is some(end) { timeline.add(end, (id, :cut_ends)) }
     }
   }
 
@@ -141,7 +145,14 @@ fn Cluster.apply(edit self, id: WorkerId, happening: Happening) {
       @machines[id].outages -= 1
       if @machines[id].outages == 0 { @restart(id) }
     }
-    :note(news) => @note(id, news)
+    :cut_begins => {
+      @machines[id].cuts += 1
+      if @machines[id].cuts == 1 { @note(id, :cut_off) }
+    }
+    :cut_ends => {
+      @machines[id].cuts -= 1
+      if @machines[id].cuts == 0 { @note(id, :reconnected) }
+    }
   }
 }
 
