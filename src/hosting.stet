@@ -11,6 +11,7 @@ fn Worker.replica(self, id: CopyId) -> edit Replica {
 }
 
 fn Worker.rebalance(edit self) {
+  claim @placement.hosts.size == (old @placement).hosts.size
   claim if @peers.knows_speeds() {
     @peers.is_fair(@placement.hosts)
   } else {

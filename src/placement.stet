@@ -21,6 +21,9 @@ pub fn Placement.first(copies: Size, workers: Size) -> Placement {
 // Two keepers may each make the next version. Their hosts break the tie, so everyone picks the
 // same.
 pub fn Placement.supersedes(self, other: Placement) -> Bool {
+  claim if @version > other.version { result }
+  claim if @version < other.version { not result }
+
   if @version != other.version { @version > other.version } else { @hosts > other.hosts }
 }
 

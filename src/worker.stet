@@ -99,7 +99,7 @@ pub fn Worker.handle(edit self, event: Event) -> List<Action> {
   // A keeper places the copies at each heartbeat. Anyone else only takes a placement as it's told.
   claim match event {
     :heartbeat(_) if @peers.keeper() == @id and @peers.knows_speeds() =>
-      @peers.is_fair(@placement.hosts)
+      @peers.is_fair(@placement.hosts) and @placement.hosts.size == (old @placement).hosts.size
     :received(_, :status(status)) if status.placement.supersedes(old @placement) =>
       @placement == status.placement
     else => @placement == old @placement
