@@ -84,6 +84,8 @@ pub fn run(plan: Plan, scenario: Scenario) -> Run {
 }
 
 fn Cluster.new(plan: Plan, scenario: Scenario) -> Cluster {
+  claim result.network.conditions == scenario.network
+
   var timeline = Timeline.new<(WorkerId, Happening)>()
   for change in scenario.speed_changes {
     timeline.add(change.at, (change.worker, :change_speed(change.speed)))
@@ -173,6 +175,9 @@ fn Cluster.deliver(edit self, id: WorkerId, event: Event) {
   claim before Timeline<(WorkerId, Happening)>.add(_, _, due) {
     if due.1 is :arrival(from, _) { from == id }
   }
+
+  // Or a message could get across a cut.
+  claim before Network.carry(_, now, from, _, _) { now == (old @timeline).now and from == id }
 
   edit worker = @machines[id].worker else return
   for action in worker.handle(event) {

@@ -31,7 +31,11 @@ spec fn Conditions.separates(self, now: Duration, a: WorkerId, b: WorkerId) -> B
 
 pub data Traffic { sent: Int = 0, lost: Int = 0, duplicated: Int = 0, grids: Int = 0 }
 
-pub type Network { conditions: Conditions, rng: random.Rng, pub readonly traffic: Traffic }
+pub type Network {
+  pub readonly conditions: Conditions,
+  rng: random.Rng,
+  pub readonly traffic: Traffic,
+}
 
 pub fn Network.new(conditions: Conditions) -> Network {
   Network { conditions, rng: random.new(conditions.seed), traffic: Traffic {} }
