@@ -5,6 +5,16 @@
   wrapped edges, a coupling of 1 and no field, whose energies are integers.
 - **What survives a crash?** SPEC.md doesn't say. Here nothing does: a worker has no disk, and no
   worker is special. If all of them are down at once, the first one back starts from the seed.
+- **Should it warn of a warm-up that's too short?** SPEC.md doesn't say, and it doesn't. With
+  `--side 128 --seed 3`, the coldest rung's susceptibility is 205, where about 0.11 is right. It
+  could compare the two halves of a run, or start the grids with all spins up, which would change
+  every seed's results.
+- **Is a long round a stalled one?** Here it is, once it outlasts a heartbeat, so workers repeat
+  themselves even if nothing was lost. That's most of the messages with hundreds of copies, and most
+  of the real time with thousands. They could wait until they are idle, but would then recover
+  later from a loss.
+- **Is "never fewer" enough for rule 5?** Copies are whole and job times are rounded up, so a faster
+  worker may get no more. With `--side 4 --sweeps 1`, speeds of 16 and 1,000 tie.
 
 ## Rules that must always hold
 1. In every completed round, each temperature belongs to exactly one copy.

@@ -25,7 +25,12 @@ Standard error has an account of the workers, in simulated time:
       160.000 ms  worker 1 places the copies on workers 3 3 3 3 1 1 2 3
 
 `--help` lists the options. The exit code is 1 if every worker crashes for good before the end,
-2 for a wrong option, and 3 if the results couldn't be written.
+2 for a wrong option, 3 if the results couldn't be written, and 102 if it's refused memory.
+
+The grids start at random, and nothing checks that they have settled by the end of the warm-up. The
+defaults suit the default grid. With `--side 128` they can put the susceptibility of the coldest
+rung a thousand times too high. So give a larger grid more `--rounds` or `--sweeps`, and compare two
+seeds.
 
 ## How it works
 Every worker follows the same rules, which are in src/worker.stet and its two parts.
@@ -34,8 +39,8 @@ Every worker follows the same rules, which are in src/worker.stet and its two pa
 2. Each partner decides the swap for itself, and goes on to sweep at its new temperature.
 3. The keeper, who is the lowest-numbered worker that seems to be up, collects the outcomes. Once it
    has them all, it announces the round, which tells each copy where its next partner is.
-4. At each heartbeat, workers repeat what a stalled round may be missing, and the keeper moves
-   copies off workers that are silent or slow.
+4. At each heartbeat, the keeper moves copies off workers that are silent or slow. If no round has
+   been completed since the last one, workers repeat what they've said in the open round.
 5. A new host asks for the latest grid that anyone has, and replays the recorded rounds from there.
 
 Every random draw comes from the seed, the round and the rung. So work that's done twice, by two
@@ -79,7 +84,9 @@ options once those have been read, and say nothing of a run that panics or never
 - The text. Every cell of the two tables is compared with one worked out from the textbook run. The
   CSV and the account are compared with examples.
 - Reading the command line: the options' names and defaults, and what's refused.
-- That handovers and backups keep the repeated work small.
+- That handovers and backups keep the repeated work small, and that a grid or a round that arrives
+  out of order is still used.
+- That the cuts in the account are those that messages meet.
 
 Indexes and arithmetic that the compiler can't prove safe are checked as the program runs.
 
@@ -87,4 +94,4 @@ Indexes and arithmetic that the compiler can't prove safe are checked as the pro
 The default run takes a quarter of a second. The record stays in memory, so a million rounds of 8
 copies take about 460 MB. The time grows with the square of the workers, since all hear each other's
 heartbeats, and with the square of the copies on one worker. Ten rounds with 1,000 workers, or with
-20,000 copies, take about ten seconds.
+5,000 copies, take about ten seconds. With 20,000 copies they take three or four minutes.
