@@ -169,3 +169,18 @@ test "a run that outlasts the simulated clock says so" with scenarios {
     expect run_command("{small} --latency 30000y").stderr.contains("Finished in over 36,000 years")
   })
 }
+
+const short_study = "--seed 3 --side 32 --copies 8 --rounds 300 --sweeps 2 --coldest 1"
+
+// The numbers in a rung's row of the measurement table, from its temperature on.
+fn measured(stdout: Str, rung: Int) -> List<F64> {
+  stdout.lines()[4 + rung].words().filter_map(word => word.to_float())[1..]
+}
+
+test "a short run of a large grid shows no false peak" with scenarios {
+  with_tool(() => {
+    [temperature, _, _, _, susceptibility] =
+      measured(run_command(short_study).stdout, 4) else panic("a row has five numbers")
+    expect temperature == 1.8734 and 0.1 < susceptibility < 0.3
+  })
+}
