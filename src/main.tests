@@ -172,15 +172,38 @@ test "a run that outlasts the simulated clock says so" with scenarios {
 
 const short_study = "--seed 3 --side 32 --copies 8 --rounds 300 --sweeps 2 --coldest 1"
 
-// The numbers in a rung's row of the measurement table, from its temperature on.
-fn measured(stdout: Str, rung: Int) -> List<F64> {
-  stdout.lines()[4 + rung].words().filter_map(word => word.to_float())[1..]
+data Row { temperature: F64, magnetization: F64, susceptibility: F64 }
+
+// Reads a rung's row of the measurement table.
+fn measured(stdout: Str, rung: Int) -> Row {
+  numbers = stdout.lines()[4 + rung].words().filter_map(word => word.to_float())
+  Row { temperature: numbers[1], magnetization: numbers[3], susceptibility: numbers[5] }
 }
 
 test "a short run of a large grid shows no false peak" with scenarios {
   with_tool(() => {
-    [temperature, _, _, _, susceptibility] =
-      measured(run_command(short_study).stdout, 4) else panic("a row has five numbers")
-    expect temperature == 1.8734 and 0.1 < susceptibility < 0.3
+    found = measured(run_command(short_study).stdout, 4)
+    expect found.temperature == 1.8734 and 0.1 < found.susceptibility < 0.3
+  })
+}
+
+type LargeSide = Int where 24 <= it <= 40
+type ShortRun = Int where 30 <= it <= 60
+
+test "by default, even a short run finds the exact magnetization well below the transition" (
+  seed: u64,
+  side: LargeSide,
+  rounds: ShortRun,
+) with scenarios {
+  with_tool(() => {
+    ladder = "--copies 4 --coldest 1.1 --hottest 3"
+    stdout = run_command("--seed {seed} --side {side} --rounds {rounds} --sweeps 1 {ladder}").stdout
+    for rung in 0..2 {
+      found = measured(stdout, rung)
+
+      // Yang's solution for an infinite grid, whose susceptibility here is under 0.04.
+      exact = (1.0 - (2.0 / found.temperature).sinh().powi(-4)).pow(0.125)
+      expect (found.magnetization - exact).abs() < 0.02 and found.susceptibility < 0.2
+    }
   })
 }

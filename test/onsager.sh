@@ -10,3 +10,11 @@ awk '
   $2 == "3.0000" && near($3, -0.8173) { matches++ }
   END { exit matches != 2 }
 ' out || { cat out; exit 1; }
+
+# The default length of run is enough for the coldest rung of a much larger grid.
+"$PROGRAM" --side 128 --seed 3 > out 2> account
+
+awk '
+  $2 == "1.8000" && $4 > 0.955 && $4 < 0.959 && $6 > 0.1 && $6 < 0.14 { matches++ }
+  END { exit matches != 1 }
+' out || { cat out; exit 1; }
