@@ -20,13 +20,17 @@
 1. In every completed round, each temperature belongs to exactly one copy.
 2. Both partners reach the same swap decision, from their integer energies and the shared seed.
 3. Crashes, placement and the network change the running time, and never a recorded measurement.
+   With either start, they change no byte of standard output.
 4. The run finishes as long as one worker stays up, or comes back.
 5. Copies are only given to workers that seem to be up, and faster workers get more of them.
 6. The measurements at a temperature are those of the magnet at that temperature.
+7. `--start random` keeps the numbers, journeys and CSV that the program gave before it had `--start`.
 
 ## Other rules
 - Temperatures are spaced by a constant factor. The two ends have at most three decimal places.
 - Rounds, rungs, copies and workers are numbered from 0. A copy starts on the rung of its number.
+- The start only chooses the first grids. Sweeps and swaps make the same draws with either. The
+  heading above the tables names the start, and the CSV doesn't.
 - Even rounds pair rungs 0 and 1, 2 and 3 and so on. Odd rounds pair 1 and 2, 3 and 4 and so on.
 - A round's energy and magnetization are read after its sweeps and before its swap.
 - The magnetization's sign is ignored in the table, including in the susceptibility, and is kept in

@@ -17,7 +17,7 @@ Standard output has the measurements for every temperature and each copy's journ
        1       1.9363  -1.7953         0.9322         0.6044          0.2564       46%
     ...
     copy  last rung  swaps  round trips  rung over time
-       0          0    394            5  ▁▅▂▄▁▄▆█▂▂▂▁▁▇▅▆▆▄▆▅█▇▅█▆▅▅▄▄▄█▅█▅▅▇▅▆█▄▆▆▇▃▂▂▁▁
+       0          4    412            5  ▁▄████▁▁▄▅▆▂▆██▁▁▂▃▆▇█▇▇▃▂▃▂▃█▅█▇▇████▃▂▁▅▁▅▆▁▅▅
 
 Standard error has an account of the workers, in simulated time:
 
@@ -27,10 +27,10 @@ Standard error has an account of the workers, in simulated time:
 `--help` lists the options. The exit code is 1 if every worker crashes for good before the end,
 2 for a wrong option, 3 if the results couldn't be written, and 102 if it's refused memory.
 
-The grids start at random, and nothing checks that they have settled by the end of the warm-up. The
-defaults suit the default grid. With `--side 128` they can put the susceptibility of the coldest
-rung a thousand times too high. So give a larger grid more `--rounds` or `--sweeps`, and compare two
-seeds.
+## Was the run long enough?
+Every grid starts with all spins up, which is `--start ordered`. With `--start random`, each spin is
+drawn from the seed, and a large grid can then take far longer to settle on a cold rung. Run both:
+if their tables disagree, give the run more `--rounds` or `--sweeps`.
 
 ## How it works
 Every worker follows the same rules, which are in src/worker.stet and its two parts.
@@ -79,8 +79,9 @@ options once those have been read, and say nothing of a run that panics or never
   changes, and lost, repeated or reordered messages. Each run is compared with a textbook version.
 - That the faults really happen: when each machine is down, how fast it works, how often messages
   are lost or repeated, and how long they take.
-- The physics. Sweeps are compared with a plain heat bath, measurements with exact sums for a 3 by 3
-  grid and with Onsager's solution, and the chance of an uphill swap with the Metropolis rule.
+- The physics. Sweeps are compared with a plain heat bath, measurements from either start with exact
+  sums for a 3 by 3 grid and with Onsager's solution, short ordered runs of large grids with Yang's
+  magnetization, and the chance of an uphill swap with the Metropolis rule.
 - The text. Every cell of the two tables is compared with one worked out from the textbook run. The
   CSV and the account are compared with examples.
 - Reading the command line: the options' names and defaults, and what's refused.

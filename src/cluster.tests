@@ -1,5 +1,5 @@
 import random
-import ./experiment { Experiment }
+import ./experiment { Experiment, Start }
 import ./incidents { Outage }
 import ./model { entries_of, plain_run }
 import ./samples { FewCopies, small_experiment }
@@ -13,11 +13,12 @@ fn timed_plan(workers: Int, rounds: Int = 20) -> Plan {
 
 test "any number of workers records the textbook run, on any network" (
   seed: u64,
+  start: Start,
   copies: FewCopies,
   workers: FewWorkers,
   network: Conditions,
 ) {
-  experiment = small_experiment(seed, copies)
+  experiment = small_experiment(seed, copies, start)
   cuts = network.cuts.map(cut => Outage { ..cut, workers: cut.workers.map(id => id % workers) })
   scenario = Scenario { network: Conditions { ..network, cuts } }
   done = run(Plan { experiment, rounds: 8, workers }, scenario)
@@ -180,10 +181,11 @@ fn random_scenario(seed: u64, workers: Int) -> Scenario {
 
 test "whatever goes wrong, a survivor finishes the textbook run" (
   seed: u64,
+  start: Start,
   copies: FewCopies,
   workers: FewWorkers,
 ) {
-  experiment = small_experiment(seed, copies)
+  experiment = small_experiment(seed, copies, start)
   done = run(Plan { experiment, rounds: 80, workers }, random_scenario(seed, workers))
   expect entries_of(done.ledger) == plain_run(experiment, 80)
 }

@@ -13,8 +13,13 @@ pub type Rung = Size
 // A copy of the model is numbered by the rung that it starts on.
 pub type CopyId = Size
 
+// How every grid begins. A large one that starts at random forms domains on a cold rung, and they
+// can outlast the warm-up.
+pub type Start = ordered | random
+
 pub data Experiment {
   seed: u64,
+  start: Start,
   side: Side,
   sweeps: SweepCount,  // in each round
   copies: CopyCount,   // and as many rungs

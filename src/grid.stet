@@ -8,6 +8,12 @@ pub type Grid { side: Side, is_up: List<Bool> } where is_up.size == side * side
 
 pub data Reading { energy: Int, magnetization: Int }
 
+pub fn Grid.all_up(side: Side) -> Grid {
+  claim result.side == side and every is_up in result.is_up { is_up }
+
+  Grid { side, is_up: List.filled(side * side, true) }
+}
+
 pub fn Grid.random(side: Side, seed: u64) -> Grid {
   var rng = random.new(seed), is_up = List.filled(side * side, false)
   for edit spin in is_up { spin = rng.chance(0.5) }

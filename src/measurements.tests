@@ -1,9 +1,11 @@
 import ./cluster { Scenario }
+import ./experiment { Start }
 import ./samples { small_experiment }
 import ./worker { Plan }
 
-fn recorded(rounds: Int) -> Ledger {
-  cluster.run(Plan { experiment: small_experiment(), rounds, workers: 1 }, Scenario {}).ledger
+fn recorded(rounds: Int, start: Start = :random) -> Ledger {
+  experiment = small_experiment(start: start)
+  cluster.run(Plan { experiment, rounds, workers: 1 }, Scenario {}).ledger
 }
 
 // The Boltzmann average of `quantity(energy, magnetization)` over all 512 states of a 3 by 3 grid.
@@ -25,7 +27,7 @@ fn exact_average(temperature: F64, quantity: fn(F64, F64) -> F64) -> F64 {
 }
 
 test "every temperature's measurements are near the exact ones" {
-  ledger = recorded(10_000)
+  ledger = recorded(10_000, each(Start.all))
   for rung in 0..4 {
     found = measure(ledger, 100, rung)
     t = found.temperature

@@ -9,6 +9,7 @@ import ./replica { Entry }
 // Returns each round's entries, from the coldest rung up.
 pub fn plain_run(experiment: Experiment, rounds: Int) -> List<List<Entry>> {
   var ladder = List.filled_by(experiment.copies, id => {
+    if experiment.start is :ordered { return (id, Grid.all_up(experiment.side)) }
     (id, Grid.random(experiment.side, experiment.seed_for(:first_grid, 0, id)))
   })
 

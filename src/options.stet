@@ -1,7 +1,7 @@
 // The command line.
 import cli
 import ./cluster { Scenario }
-import ./experiment { CopyCount, Experiment, SweepCount, Temperature }
+import ./experiment { CopyCount, Experiment, Start, SweepCount, Temperature }
 import ./grid { Side }
 import ./incidents { Outage, SpeedChange }
 import ./network { Conditions, Latency, Percent }
@@ -12,6 +12,7 @@ import ./worker { Plan, RoundCount, WorkerCount }
 pub data Options {
   seed: u64 = 1,               // decides every spin and every swap
   side: Side = 16,             // the grid is N by N spins
+  start: Start = :ordered,     // all spins up, or each one at random
   copies: CopyCount = 8,       // how many copies, and so how many temperatures
   coldest: Temperature = 1.8,  // the bottom of the ladder
   hottest: Temperature = 3.0,  // the top of the ladder
@@ -35,6 +36,7 @@ pub data Options {
     all_exist(cut, workers), "--cut names a worker that doesn't exist"
 
 pub Options is cli.Cli {
+  start as "--start",
   coldest as "--coldest T",
   hottest as "--hottest T",
   speed as "--speed W=N[@TIME]",
@@ -60,9 +62,11 @@ pub fn Options.plan(self) -> Plan {
   claim result.experiment.seed == @seed and result.experiment.copies == @copies
   claim result.experiment.side == @side and result.experiment.sweeps == @sweeps
   claim result.experiment.coldest == @coldest and result.experiment.hottest == @hottest
+  claim result.experiment.start == @start
 
   experiment = Experiment {
     seed: @seed,
+    start: @start,
     side: @side,
     sweeps: @sweeps,
     copies: @copies,

@@ -2,7 +2,16 @@ fn parsed(line: Str) -> Options { cli.parse<Options>("tempering", line.words().l
 
 test "with no options, it's the run that README.md shows, with no faults" {
   options = parsed("")
-  experiment = Experiment { seed: 1, side: 16, sweeps: 20, copies: 8, coldest: 1.8, hottest: 3 }
+  experiment = Experiment {
+    seed: 1,
+    start: :ordered,
+    side: 16,
+    sweeps: 20,
+    copies: 8,
+    coldest: 1.8,
+    hottest: 3,
+  }
+
   expect options.plan() == Plan { experiment, rounds: 1000, workers: 4 }
   expect options.warmup_rounds() == 100 and not options.csv
 
@@ -11,9 +20,20 @@ test "with no options, it's the run that README.md shows, with no faults" {
 }
 
 test "each option of the experiment reaches the plan" {
-  options =
-    parsed("--seed 7 --side 5 --copies 6 --coldest 0.125 --hottest 9 --rounds 30 --sweeps 3")
-  experiment = Experiment { seed: 7, side: 5, sweeps: 3, copies: 6, coldest: 0.125, hottest: 9 }
+  options = parsed(
+    "--seed 7 --start random --side 5 --copies 6 --coldest 0.125 --hottest 9 --rounds 30 --sweeps 3"
+  )
+
+  experiment = Experiment {
+    seed: 7,
+    start: :random,
+    side: 5,
+    sweeps: 3,
+    copies: 6,
+    coldest: 0.125,
+    hottest: 9,
+  }
+
   expect options.plan() == Plan { experiment, rounds: 30, workers: 4 }
 }
 

@@ -62,7 +62,11 @@ pub type Replica {
 pub fn Replica.new(experiment: Experiment, id: CopyId) -> Replica {
   require id < experiment.copies
 
-  grid = Grid.random(experiment.side, experiment.seed_for(:first_grid, 0, id))
+  grid = match experiment.start {
+    :ordered => Grid.all_up(experiment.side)
+    :random => Grid.random(experiment.side, experiment.seed_for(:first_grid, 0, id))
+  }
+
   Replica { experiment, id, round: 0, rung: id, grid, reading: none, last_outcome: none }
 }
 

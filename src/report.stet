@@ -12,7 +12,8 @@ pub fn results(ledger: Ledger, warmup: Int) -> Text {
   experiment = ledger.experiment
   heading = "{experiment.copies} copies of a {experiment.side} x {experiment.side} grid, "
     + "{ledger.rounds.size.with_noun("round", "rounds")} of "
-    + "{experiment.sweeps.with_noun("sweep", "sweeps")}, seed {experiment.seed}\n"
+    + "{experiment.sweeps.with_noun("sweep", "sweeps")}, seed {experiment.seed}, "
+    + "{experiment.start.name} start\n"
 
   [heading, measurement_table(ledger, warmup), journey_table(ledger)].join("\n")
 }

@@ -1,8 +1,12 @@
 // Experiments that are small enough for any test.
-import ./experiment { Experiment }
+import ./experiment { Experiment, Start }
 
 pub type FewCopies = Int where 2 <= it <= 6
 
-pub fn small_experiment(seed: u64 = 1, copies: FewCopies = 4) -> Experiment {
-  Experiment { seed, side: 3, sweeps: 1, copies, coldest: 2, hottest: 8 }
+pub fn small_experiment(
+  seed: u64 = 1,
+  copies: FewCopies = 4,
+  start: Start = :random,
+) -> Experiment {
+  Experiment { seed, start, side: 3, sweeps: 1, copies, coldest: 2, hottest: 8 }
 }

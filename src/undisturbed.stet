@@ -11,7 +11,10 @@ pub spec fn grid_before(experiment: Experiment, round: Size, rung: Rung) -> Grid
   decreases (round, 0)
 
   if round == 0 {
-    return Grid.random(experiment.side, experiment.seed_for(:first_grid, 0, rung))
+    return match experiment.start {
+      :ordered => Grid.all_up(experiment.side)
+      :random => Grid.random(experiment.side, experiment.seed_for(:first_grid, 0, rung))
+    }
   }
 
   grid_after(experiment, round - 1, next_rung(experiment, round - 1, rung))

@@ -14,6 +14,7 @@ expect_same_record() {
 }
 
 expect_same_record "" "--speed 3=30 --crash 0@150ms..400ms --cut 1,2@500ms..600ms --loss 5"
+expect_same_record "--start random" "--crash 0@150ms..400ms --cut 1,2@500ms..600ms --loss 5"
 expect_same_record "" "--loss 80 --duplicates 50"
 expect_same_record "--side 500 --sweeps 2 --rounds 40" "--crash 1@3500ms --speed 2=40@1s"
 expect_same_record "--copies 500 --sweeps 5 --rounds 50" "--workers 32 --crash 0,5@50ms"
