@@ -274,3 +274,19 @@ test "by default, even a short run finds the exact magnetization well below the 
     }
   })
 }
+
+// The lines between the measurement table's last row and the blank line before the journeys.
+fn remarks(stdout: Str, copies: Int) -> List<Text> {
+  lines = stdout.lines()[4 + copies..]
+  end = lines.find_where(line => line.is_empty()) else panic("the journeys follow")
+  lines[..end].map(line => "{line}")
+}
+
+test "a false peak comes with a warning" with scenarios {
+  with_tool(() => {
+    result = run_command("{short_study} --start random")
+    expect result.exit_code == 0 and measured(result.stdout, 4).susceptibility == 52.0764
+    expect remarks(result.stdout, 8)
+      == ["Rungs that have not settled: 0, 1, 2, 3, 4. Try more --rounds or --sweeps."]
+  })
+}
