@@ -1,5 +1,5 @@
 import ./cluster { Scenario }
-import ./experiment { Experiment }
+import ./experiment { Experiment, Start }
 import ./model { plain_run }
 import ./replica { Entry }
 import ./samples { FewCopies, small_experiment }
@@ -98,4 +98,50 @@ test "the measurement table averages the textbook run after the warm-up" (
       expect row[6].strip_suffix("%") is some(percent) and is_rounded(percent, 100.0 * share, 1.0)
     }
   }
+}
+
+// What has to follow the measurement table, worked out from the textbook run.
+fn plain_remarks(experiment: Experiment, measured: [List<Entry>]) -> List<Text> {
+  if measured.size <= 19 {
+    return ["Too few rounds to tell whether the rungs have settled."]
+  }
+
+  var named = List<Text>()
+  for rung in 0..experiment.copies {
+    var first = List<Int>(), last = List<Int>()
+    for at, entries in measured {
+      after = measured.size - 1 - at
+      if at < after { first.push(entries[rung].reading.magnetization.abs()) }
+      if at > after { last.push(entries[rung].reading.magnetization.abs()) }
+    }
+
+    scale = F64(experiment.spins()) * experiment.temperature(rung)
+    (a, b) = (moments(first).1 / scale, moments(last).1 / scale)
+    if a - 3.0 * b > 0.1 or b - 3.0 * a > 0.1 { named.push("{rung}") }
+  }
+
+  if named.is_empty() { return [] }
+  ["Rungs that have not settled: {named.join(", ")}. Try more --rounds or --sweeps."]
+}
+
+// On both sides of the fewest that are checked, and few enough that rungs are often named.
+type MeasuredRounds = Int where 17 <= it <= 45
+type ShortWarmup = Int where 0 <= it <= 12
+
+test "a rung is named just when the halves of the textbook run disagree" (
+  seed: u64,
+  start: Start,
+  copies: FewCopies,
+  warmup: ShortWarmup,
+  measured: MeasuredRounds,
+) {
+  // At these temperatures no rung is exactly on the limit, where the two could round differently.
+  small = small_experiment(seed, copies, start)
+  experiment = Experiment { ..small, side: 7, coldest: 1.637, hottest: 3.001 }
+  rounds = warmup + measured
+  printed = results(recorded(experiment, rounds), warmup)
+
+  remarks = plain_remarks(experiment, plain_run(experiment, rounds)[warmup..])
+  expected = remarks + ["", "Journeys, from ▁ (coldest) to █ (hottest)"]
+  expect printed.lines()[4 + copies..].first_items(expected.size).join("\n") == expected.join("\n")
 }
