@@ -5,10 +5,6 @@
   wrapped edges, a coupling of 1 and no field, whose energies are integers.
 - **What survives a crash?** SPEC.md doesn't say. Here nothing does: a worker has no disk, and no
   worker is special. If all of them are down at once, the first one back starts from the seed.
-- **Should it warn of a warm-up that's too short?** SPEC.md doesn't say, and it doesn't. With
-  `--side 128 --seed 3`, the coldest rung's susceptibility is 205, where about 0.11 is right. It
-  could compare the two halves of a run, or start the grids with all spins up, which would change
-  every seed's results.
 - **Is a long round a stalled one?** Here it is, once it outlasts a heartbeat, so workers repeat
   themselves even if nothing was lost. That's most of the messages with hundreds of copies, and most
   of the real time with thousands. They could wait until they are idle, but would then recover
@@ -25,6 +21,7 @@
 5. Copies are only given to workers that seem to be up, and faster workers get more of them.
 6. The measurements at a temperature are those of the magnet at that temperature.
 7. `--start random` keeps the numbers, journeys and CSV that the program gave before it had `--start`.
+8. A rung is named as not settled exactly when its two halves disagree, by the rule in README.md.
 
 ## Other rules
 - Temperatures are spaced by a constant factor. The two ends have at most three decimal places.

@@ -32,6 +32,18 @@ Every grid starts with all spins up, which is `--start ordered`. With `--start r
 drawn from the seed, and a large grid can then take far longer to settle on a cold rung. Run both:
 if their tables disagree, give the run more `--rounds` or `--sweeps`.
 
+The program makes one check of its own. It splits the rounds after the warm-up into a first and a
+last half, leaving out the middle round of an odd count, and works out each rung's susceptibility in
+each half, unrounded. If the larger is more than three times the smaller plus 0.1, the rung is named
+right below the measurements:
+
+    Rungs that have not settled: 0, 1, 4. Try more --rounds or --sweeps.
+
+With fewer than 20 rounds after the warm-up, that line says that they are too few to tell. The exit
+code is still 0, and `--csv` has no such line. **A rung that isn't named may still be wrong,** as
+when it's stuck in the same way in both halves, **and a noisy one may be named** though it has
+settled.
+
 ## How it works
 Every worker follows the same rules, which are in src/worker.stet and its two parts.
 
@@ -60,6 +72,10 @@ options once those have been read, and say nothing of a run that panics or never
   `--latency`, `--loss`, `--duplicates` and `--network-seed` print the same bytes to standard output,
   if both exit with 0. What's printed depends on the record, the warm-up and `--csv` alone. That it's
   the right text for that record is only tested.
+- **The start.** With an ordered start, every copy begins with all spins up.
+- **The check for settling** is made just when at least 20 rounds follow the warm-up. It picks the
+  rungs whose two halves disagree, in rising order. Working out a half's susceptibility, the limit
+  of three times plus 0.1, and printing the line are only tested.
 - **Options.** The simulation is given the experiment and the faults of the options, unchanged. The
   warm-up is the one that was asked for, or else a tenth of the rounds, rounded down.
 - **The network** lets no message across a cut, and loses or repeats no other unless it's asked to.
@@ -82,8 +98,8 @@ options once those have been read, and say nothing of a run that panics or never
 - The physics. Sweeps are compared with a plain heat bath, measurements from either start with exact
   sums for a 3 by 3 grid and with Onsager's solution, short ordered runs of large grids with Yang's
   magnetization, and the chance of an uphill swap with the Metropolis rule.
-- The text. Every cell of the two tables is compared with one worked out from the textbook run. The
-  CSV and the account are compared with examples.
+- The text. Every cell of the two tables, and the line about settling, is compared with one worked
+  out from the textbook run. The heading, the CSV and the account are compared with examples.
 - Reading the command line: the options' names and defaults, and what's refused.
 - That handovers and backups keep the repeated work small, and that a grid or a round that arrives
   out of order is still used.

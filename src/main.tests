@@ -59,6 +59,7 @@ test "a short run, as tables and as CSV" with scenarios {
          0       1.8000  -1.7500         0.9167         0.6173          0.1235      100%
          1       2.3238  -1.6667         0.6667         0.6584          1.5301       50%
          2       3.0000  -0.9167         0.5417         0.0988          0.2407         -
+      Too few rounds to tell whether the rungs have settled.
 
       Journeys, from ▁ (coldest) to █ (hottest)
       copy  last rung  swaps  round trips  rung over time
@@ -98,6 +99,7 @@ test "a longer run has round trips, and pictures that sample its rounds" with sc
          1       2.1341  -1.6825         0.8810         0.8797          0.3512       58%
          2       2.5303  -1.3532         0.7619         0.6676          0.3786       59%
          3       3.0000  -1.0198         0.6270         0.5266          0.3981         -
+      Rungs that have not settled: 0. Try more --rounds or --sweeps.
 
       Journeys, from ▁ (coldest) to █ (hottest)
       copy  last rung  swaps  round trips  rung over time
@@ -275,18 +277,78 @@ test "by default, even a short run finds the exact magnetization well below the 
   })
 }
 
-// The lines between the measurement table's last row and the blank line before the journeys.
-fn remarks(stdout: Str, copies: Int) -> List<Text> {
-  lines = stdout.lines()[4 + copies..]
-  end = lines.find_where(line => line.is_empty()) else panic("the journeys follow")
-  lines[..end].map(line => "{line}")
+test "a false peak comes with a warning, whatever happens to the workers" with scenarios {
+  faults = each("", "--workers 3 --crash 0@20ms..60ms --crash 2@90ms --loss 10")
+  with_tool(() => {
+    result = run_command("{short_study} --start random {faults}")
+    expect result.exit_code == 0
+    expect result.stdout == """
+      8 copies of a 32 x 32 grid, 300 rounds of 2 sweeps, seed 3, random start
+
+      Measurements per spin, after 30 rounds of warm-up
+      rung  temperature   energy  magnetization  heat capacity  susceptibility  swaps up
+         0       1.0000  -1.9957         0.9969         0.1388          0.2322       50%
+         1       1.1699  -1.9885         0.9949         0.1450          0.2253       30%
+         2       1.3687  -1.9674         0.9811         0.4195          1.4795       15%
+         3       1.6013  -1.9192         0.9654         0.6887          1.9710        2%
+         4       1.8734  -1.7843         0.8011         2.6193         52.0764        1%
+         5       2.1918  -1.3873         0.2675         1.4266         19.5896        0%
+         6       2.5643  -1.0299         0.1411         0.6262          3.2446        1%
+         7       3.0000  -0.8148         0.0930         0.4033          1.6364         -
+      Rungs that have not settled: 0, 1, 2, 3, 4. Try more --rounds or --sweeps.
+
+      Journeys, from ▁ (coldest) to █ (hottest)
+      copy  last rung  swaps  round trips  rung over time
+         0          3     55            0  ▁▄▅▆▆▆▆▆▆▆▆▆▅▅▅▅▅▅▅▅▅▅▄▃▃▁▃▂▁▁▂▂▂▂▃▂▁▂▃▁▂▃▄▄▄▄▄▄
+         1          5      6            0  ▂▁▃▄▄▅▅▅▅▅▅▅▆▆▆▆▆▆▆▆▆▆▆▆▆▆▆▆▆▆▆▆▆▆▆▆▆▆▆▆▆▆▆▆▆▆▆▆
+         2          2     52            0  ▃▂▂▂▂▂▂▁▂▃▃▃▄▄▃▂▁▂▁▂▄▄▂▁▄▄▅▅▅▅▅▅▅▅▅▅▄▃▂▂▁▂▁▂▃▃▂▃
+         3          1     72            0  ▄▃▁▁▁▁▁▂▁▂▁▂▂▃▄▄▄▄▄▄▂▂▅▅▅▅▄▃▂▃▃▁▃▄▂▃▃▁▁▃▃▁▂▁▁▂▁▂
+         4          4     50            0  ▅▆▆▅▅▃▃▃▃▁▂▁▁▂▂▃▃▁▃▁▁▁▃▄▂▃▁▁▃▂▁▄▄▃▄▄▅▅▅▅▅▅▅▅▅▅▅▅
+         5          0     59            0  ▆▅▄▃▃▄▄▄▄▄▄▄▃▁▁▁▂▃▂▃▃▃▁▂▁▂▂▄▄▄▄▃▁▁▁▁▂▄▄▄▄▄▃▃▂▁▃▁
+         6          7      1            0  ▇▇▇▇▇▇▇▇▇▇▇▇████████████████████████████████████
+         7          6      1            0  ████████████▇▇▇▇▇▇▇▇▇▇▇▇▇▇▇▇▇▇▇▇▇▇▇▇▇▇▇▇▇▇▇▇▇▇▇▇
+
+      """
+  })
 }
 
-test "a false peak comes with a warning" with scenarios {
+test "19 rounds after the warm-up are too few to check, and 20 are enough" with scenarios {
+  study = "--seed 2 --side 6 --copies 3 --rounds 21 --sweeps 3"
   with_tool(() => {
-    result = run_command("{short_study} --start random")
-    expect result.exit_code == 0 and measured(result.stdout, 4).susceptibility == 52.0764
-    expect remarks(result.stdout, 8)
-      == ["Rungs that have not settled: 0, 1, 2, 3, 4. Try more --rounds or --sweeps."]
+    expect run_command("{study} --warmup 2").stdout == """
+      3 copies of a 6 x 6 grid, 21 rounds of 3 sweeps, seed 2, ordered start
+
+      Measurements per spin, after 2 rounds of warm-up
+      rung  temperature   energy  magnetization  heat capacity  susceptibility  swaps up
+         0       1.8000  -1.8713         0.9620         0.3503          0.0653       30%
+         1       2.3238  -1.6374         0.8830         0.4491          0.1605       11%
+         2       3.0000  -0.8187         0.4415         0.6769          0.7426         -
+      Too few rounds to tell whether the rungs have settled.
+
+      Journeys, from ▁ (coldest) to █ (hottest)
+      copy  last rung  swaps  round trips  rung over time
+         0          1      3            0  ▁▁▁▁▁▁▁▁▁▅▅▁▁▁▁▁▁▅▅▅▅▅
+         1          2      1            0  ▅▅▅▅▅▅████████████████
+         2          0      4            0  ██████▅▅▅▁▁▅▅▅▅▅▅▁▁▁▁▁
+
+      """
+
+    expect run_command("{study} --warmup 1").stdout == """
+      3 copies of a 6 x 6 grid, 21 rounds of 3 sweeps, seed 2, ordered start
+
+      Measurements per spin, after 1 round of warm-up
+      rung  temperature   energy  magnetization  heat capacity  susceptibility  swaps up
+         0       1.8000  -1.8778         0.9639         0.3416          0.0634       30%
+         1       2.3238  -1.5889         0.8611         0.7251          0.2941       10%
+         2       3.0000  -0.7944         0.4333         0.6878          0.7207         -
+      Rungs that have not settled: 1. Try more --rounds or --sweeps.
+
+      Journeys, from ▁ (coldest) to █ (hottest)
+      copy  last rung  swaps  round trips  rung over time
+         0          1      3            0  ▁▁▁▁▁▁▁▁▁▅▅▁▁▁▁▁▁▅▅▅▅▅
+         1          2      1            0  ▅▅▅▅▅▅████████████████
+         2          0      4            0  ██████▅▅▅▁▁▅▅▅▅▅▅▁▁▁▁▁
+
+      """
   })
 }

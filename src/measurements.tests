@@ -52,3 +52,16 @@ test "the warm-up is left out" {
     expect found.swaps_made == Int(entry.next_rung == rung + 1)
   }
 }
+
+test disagree {
+  0.0, 0.0      => false
+  0.0, 0.1      => false
+  0.0, 0.10001  => true
+  0.10001, 0.0  => true
+  1.0, 3.1      => false
+  3.1, 1.0      => false
+  1.0, 3.10001  => true
+  3.10001, 1.0  => true
+  100.0, 300.05 => false
+  100.0, 300.15 => true
+}

@@ -15,7 +15,8 @@ pub fn results(ledger: Ledger, warmup: Int) -> Text {
     + "{experiment.sweeps.with_noun("sweep", "sweeps")}, seed {experiment.seed}, "
     + "{experiment.start.name} start\n"
 
-  [heading, measurement_table(ledger, warmup), journey_table(ledger)].join("\n")
+  measured = measurement_table(ledger, warmup) + settling_warning(ledger, warmup)
+  [heading, measured, journey_table(ledger)].join("\n")
 }
 
 fn measurement_table(ledger: Ledger, warmup: Int) -> Text {
@@ -46,6 +47,16 @@ fn measurement_table(ledger: Ledger, warmup: Int) -> Text {
 fn swap_rate(found: Measurement) -> Text {
   if found.swaps_offered == 0 { return "-" }
   "{(100.0 * F64(found.swaps_made) / F64(found.swaps_offered)).to_fixed(0)}%"
+}
+
+// One line, or nothing if the check finds no fault.
+fn settling_warning(ledger: Ledger, warmup: Int) -> Text {
+  rungs = measurements.unsettled_rungs(ledger, warmup)
+    else return "Too few rounds to tell whether the rungs have settled.\n"
+
+  if rungs.is_empty() { return "" }
+  numbers = rungs.map(rung => "{rung}").join(", ")
+  "Rungs that have not settled: {numbers}. Try more --rounds or --sweeps.\n"
 }
 
 fn journey_table(ledger: Ledger) -> Text {
