@@ -1,29 +1,19 @@
 # Notes
 
-## Open questions
-- **Which model?** SPEC.md says "a small magnetic grid". This is the square Ising model with
-  wrapped edges, a coupling of 1 and no field, whose energies are integers.
-- **What survives a crash?** SPEC.md doesn't say. Here nothing does: a worker has no disk, and no
-  worker is special. If all of them are down at once, the first one back starts from the seed.
-- **Is a long round a stalled one?** Here it is, once it outlasts a heartbeat, so workers repeat
-  themselves even if nothing was lost. That's most of the messages with hundreds of copies, and most
-  of the real time with thousands. They could wait until they are idle, but would then recover
-  later from a loss.
-- **Is "never fewer" enough for rule 5?** Copies are whole and job times are rounded up, so a faster
-  worker may get no more. With `--side 4 --sweeps 1`, speeds of 16 and 1,000 tie.
-
 ## Rules that must always hold
 1. In every completed round, each temperature belongs to exactly one copy.
 2. Both partners reach the same swap decision, from their integer energies and the shared seed.
 3. Crashes, placement and the network change the running time, and never a recorded measurement.
    With either start, they change no byte of standard output.
 4. The run finishes as long as one worker stays up, or comes back.
-5. Copies are only given to workers that seem to be up, and faster workers get more of them.
+5. Copies are only given to workers that seem to be up, and a faster worker never gets fewer
+   copies than a slower one. Faster means a shorter job, in whole microseconds.
 6. The measurements at a temperature are those of the magnet at that temperature.
 7. `--start random` keeps the numbers, journeys and CSV that the program gave before it had `--start`.
 8. A rung is named as not settled exactly when its two halves disagree, by the rule in README.md.
 
 ## Other rules
+- The magnet is the square Ising model with wrapped edges, a coupling of 1 and no field.
 - Temperatures are spaced by a constant factor. The two ends have at most three decimal places.
 - Rounds, rungs, copies and workers are numbered from 0. A copy starts on the rung of its number.
 - The start only chooses the first grids. Sweeps and swaps make the same draws with either. The
@@ -35,6 +25,8 @@
 - "Swaps up" is the share of a rung's offers to the rung above that led to a swap. A round trip goes
   from the coldest rung to the hottest and back. A journey's picture samples at most 48 rounds.
 - The run ends when the first worker has recorded every round. Incidents after that don't happen.
+- Nothing survives a crash: a worker has no disk, and no worker is special. If all of them are down
+  at once, the first one back starts from the seed.
 - If every worker crashes for good, no results are printed, not even those of completed rounds.
 - A worker whose crashes overlap is down until the last one ends. Its speed outlives a crash, and a
   change of speed applies from its next job.
@@ -43,10 +35,14 @@
   worker separates nobody, and isn't in the account.
 - Heartbeats are 2 ms apart, or ten times the latency if that's longer. A worker that's silent for
   more than five is taken for down.
+- Workers repeat themselves once a round outlasts a heartbeat, even if nothing was lost. Quick
+  recovery matters more than the time that this costs with thousands of copies.
 - Each copy's grid is backed up on the next worker every 32 rounds. A backup that the network loses
   isn't sent again. A grid takes a microsecond longer to arrive for each 100 spins.
 - Placement counts only the time spent sweeping, and not the time spent on messages. A job's time is
-  rounded up to a microsecond and copies are whole, so workers of different speeds can tie.
+  rounded up to a microsecond and copies are whole, so workers of different speeds can tie. Workers
+  whose jobs take equally long count as equally fast, and either may have one copy more. With
+  `--side 4 --sweeps 1 --copies 3 --workers 2`, speeds of 16 and 1,000 get two copies and one.
 - The copies are first dealt out in turn. The keeper moves none while a worker that seems to be up
   hasn't told its speed.
 - The side, copies, sweeps, workers and temperatures stop at a million, to keep the arithmetic in
