@@ -9,7 +9,7 @@
 5. Copies are only given to workers that seem to be up, and a faster worker never gets fewer
    copies than a slower one. Faster means a shorter job, in whole microseconds.
 6. The measurements at a temperature are those of the magnet at that temperature.
-7. `--start random` keeps the numbers, journeys and CSV that the program gave before it had `--start`.
+7. `--start random` keeps the numbers, journeys and CSV of the versions that had no `--start`.
 8. A rung is named as not settled exactly when its two halves disagree, by the rule in README.md.
 
 ## Other rules

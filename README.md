@@ -86,10 +86,10 @@ options once those have been read, and say nothing of a run that panics or never
   the last that it heard from that worker. That this view catches up with the truth is only tested.
 - **Placement.** At each heartbeat, a keeper that has heard the speeds of all who seem to be up puts
   every copy on one of them. By those speeds, none could finish one more copy sooner than another
-  finishes those it has, and a slower one never has more than a faster one. A speed here is a job's
-  time, rounded up to a microsecond. Working that out always ends. Otherwise a worker's placement
-  only changes to a newer one that it's told of. That the news spreads, and that workers take up
-  their copies, is only tested.
+  finishes those it has, and a slower one never has more than a faster one. Working that out always
+  ends. Otherwise a worker's placement only changes to a newer one that it's told of. That the news
+  spreads, and that workers take up their copies, is only tested. A speed here is a job's time,
+  rounded up to a microsecond.
 
 ## What's only tested
 - That a run finishes if one worker survives, under random mixes of crashes, restarts, cuts, speed

@@ -75,6 +75,8 @@ pub fn rebalanced(current: [WorkerId], candidates: [Candidate]) -> List<WorkerId
 
     giver = candidates.max_by(worker => finish_time(hosts, worker, 0)) else panic("there's one")
     taker = soonest_with_one_more(hosts, candidates)
+
+    // So if the taker can't relieve the giver, nobody can.
     prove every b in candidates { finish_time(hosts, taker, 1) <= finish_time(hosts, b, 1) }
     if finish_time(hosts, giver, 0) <= finish_time(hosts, taker, 1) { return hosts }
 
