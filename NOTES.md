@@ -1,21 +1,29 @@
 # Notes
 
 ## Rules that must always hold
-1. In every completed round, each temperature belongs to exactly one copy.
+1. In every completed round, a trial's too, each temperature belongs to exactly one copy.
 2. Both partners reach the same swap decision, from their integer energies and the shared seed.
 3. Crashes, placement and the network change the running time, and never a recorded measurement.
-   With either start, they change no byte of standard output.
-4. The run finishes as long as one worker stays up, or comes back.
+   With either start, and with or without `--fit`, they change no byte of standard output.
+4. The run, fitted or not, finishes as long as one worker stays up, or comes back.
 5. Copies are only given to workers that seem to be up, and a faster worker never gets fewer
-   copies than a slower one. Faster means a shorter job, in whole microseconds.
+   copies than a slower one. Faster means a shorter job, in whole microseconds. That goes for the
+   copies that a fit adds too.
 6. The measurements at a temperature are those of the magnet at that temperature.
 7. `--start random` keeps the numbers, journeys and CSV of the versions that had no `--start`.
 8. A rung is named as not settled exactly when its two halves disagree, by the rule in README.md.
+9. With at least 20 rounds after the warm-up, a rung is named as rarely swapping exactly when its
+   "swaps up", unrounded, is below 10%.
+10. A fitted ladder rises strictly and keeps all of the first trial's temperatures. Given back as
+    `--temperatures`, without fitting, it prints the same bytes, apart from the line about the fit.
+11. A fit adds rungs only midway between weak neighbors, and none beyond `--max-copies`.
 
 ## Other rules
 - The magnet is the square Ising model with wrapped edges, a coupling of 1 and no field.
-- Temperatures are spaced by a constant factor. The two ends have at most three decimal places.
+- Temperatures are spaced by a constant factor, unless `--temperatures` lists them or they're fitted.
+  The two ends, and every listed temperature, have at most three decimal places.
 - Rounds, rungs, copies and workers are numbered from 0. A copy starts on the rung of its number.
+  Trials are numbered from 1.
 - The start only chooses the first grids. Sweeps and swaps make the same draws with either. The
   heading above the tables names the start, and the CSV doesn't.
 - Even rounds pair rungs 0 and 1, 2 and 3 and so on. Odd rounds pair 1 and 2, 3 and 4 and so on.
@@ -24,9 +32,16 @@
   the CSV. Journeys and the CSV include the warm-up.
 - "Swaps up" is the share of a rung's offers to the rung above that led to a swap. A round trip goes
   from the coldest rung to the hottest and back. A journey's picture samples at most 48 rounds.
-- The run ends when the first worker has recorded every round. Incidents after that don't happen.
+- Weak neighbors that are 0.001 apart take none of the room under `--max-copies`. They still make
+  the fit fall short.
+- The real run does all of its own work, though it has the last trial's ladder and seed.
+- The run ends when the first worker has recorded every round of the real run. Incidents after that
+  don't happen.
+- A trial ends when the first worker has recorded its every round. The account tells of that once.
+  A trial's jobs are needed once, so those of one that's repeated count as done again.
 - Nothing survives a crash: a worker has no disk, and no worker is special. If all of them are down
-  at once, the first one back starts from the seed.
+  at once, the first one back starts from the seed, and from the first trial. A message that was on
+  its way still arrives, and may tell it of a later trial or of the real run.
 - If every worker crashes for good, no results are printed, not even those of completed rounds.
 - A worker whose crashes overlap is down until the last one ends. Its speed outlives a crash, and a
   change of speed applies from its next job.
@@ -44,6 +59,7 @@
   whose jobs take equally long count as equally fast, and either may have one copy more. With
   `--side 4 --sweeps 1 --copies 3 --workers 2`, speeds of 16 and 1,000 get two copies and one.
 - The copies are first dealt out in turn. The keeper moves none while a worker that seems to be up
-  hasn't told its speed.
+  hasn't told its speed. After a trial it waits for those speeds too, and then places all the copies
+  afresh by them.
 - The side, copies, sweeps, workers and temperatures stop at a million, to keep the arithmetic in
   range. Time or memory runs out well before the largest side, copies or workers.
