@@ -44,6 +44,13 @@ code is still 0, and `--csv` has no such line. **A rung that isn't named may sti
 when it's stuck in the same way in both halves, **and a noisy one may be named** though it has
 settled.
 
+## Choosing the ladder
+Copies can't travel past neighbors that rarely swap, as happens near the transition on a large grid.
+If at least 20 rounds follow the warm-up, the rungs whose "swaps up", unrounded, is below 10% are
+named, after any line about settling:
+
+    Rungs that rarely swap up: 2, 3. Add temperatures, or use --fit.
+
 ## How it works
 Every worker follows the same rules, which are in src/worker.stet and its two parts.
 

@@ -239,6 +239,7 @@ test "the start is ordered unless another is asked for" with scenarios {
          5       2.1918  -1.5675         0.8141         1.2186          1.5931        0%
          6       2.5643  -1.0300         0.1417         0.6298          3.2225        1%
          7       3.0000  -0.8148         0.0930         0.4033          1.6364         -
+      Rungs that rarely swap up: 3, 4, 5, 6. Add temperatures, or use --fit.
 
       Journeys, from ▁ (coldest) to █ (hottest)
       copy  last rung  swaps  round trips  rung over time
@@ -296,6 +297,7 @@ test "a false peak comes with a warning, whatever happens to the workers" with s
          6       2.5643  -1.0299         0.1411         0.6262          3.2446        1%
          7       3.0000  -0.8148         0.0930         0.4033          1.6364         -
       Rungs that have not settled: 0, 1, 2, 3, 4. Try more --rounds or --sweeps.
+      Rungs that rarely swap up: 3, 4, 5, 6. Add temperatures, or use --fit.
 
       Journeys, from ▁ (coldest) to █ (hottest)
       copy  last rung  swaps  round trips  rung over time
@@ -350,5 +352,16 @@ test "19 rounds after the warm-up are too few to check, and 20 are enough" with 
          2          0      4            0  ██████▅▅▅▁▁▅▅▅▅▅▅▁▁▁▁▁
 
       """
+  })
+}
+
+test "rare swaps are named after 20 measured rounds, and not after 19 or in the CSV"
+    with scenarios {
+  study = "--side 16 --copies 2 --sweeps 1 --coldest 1 --hottest 9 --rounds 21"
+  warning = "Rungs that rarely swap up: 0. Add temperatures, or use --fit."
+  with_tool(() => {
+    expect run_command("{study} --warmup 1").stdout.contains(warning)
+    expect not run_command("{study} --warmup 2").stdout.contains("rarely")
+    expect not run_command("{study} --warmup 1 --csv").stdout.contains("rarely")
   })
 }

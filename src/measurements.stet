@@ -4,6 +4,13 @@ import ./ledger { Ledger, Round }
 import ./swap
 
 const fewest_rounds_to_check = 20
+const rare_percent = 10
+
+// Between a rung and the one above.
+pub data SwapRate { offered: Size, made: Size }
+
+// A rung that has made no offers, such as the hottest, is below nothing.
+pub fn SwapRate.is_below(self, percent: u8) -> Bool { i128(@made) * 100 < i128(@offered) * percent }
 
 // The four quantities of the magnet are per spin.
 pub data Measurement {
@@ -12,8 +19,7 @@ pub data Measurement {
   magnetization: F64,  // ignoring its sign
   heat_capacity: F64,
   susceptibility: F64,
-  swaps_offered: Int,  // between this rung and the one above
-  swaps_made: Int,
+  swaps_up: SwapRate,
 }
 
 // Averages over the rounds after the first `warmup`.
@@ -32,9 +38,37 @@ pub fn measure(ledger: Ledger, warmup: Int, rung: Rung) -> Measurement {
     magnetization: mean(magnetizations(rounds, rung)) / spins,
     heat_capacity: variance(energies) / (spins * temperature * temperature),
     susceptibility: susceptibility(experiment, rounds, rung),
-    swaps_offered: rounds.count(round => swap.partner(experiment, round.number, rung) > rung),
-    swaps_made: rounds.count(round => round.entries[rung].next_rung > rung),
+    swaps_up: swaps_up(ledger, warmup, rung),
   }
+}
+
+pub fn swaps_up(ledger: Ledger, warmup: Int, rung: Rung) -> SwapRate {
+  rounds = ledger.rounds[warmup..]
+  SwapRate {
+    offered: rounds.count(round => swap.partner(ledger.experiment, round.number, rung) > rung),
+    made: rounds.count(round => round.entries[rung].next_rung > rung),
+  }
+}
+
+// The rungs that rarely swap up after `warmup`. None is named if there are too few rounds to tell.
+pub fn rarely_swapping_rungs(ledger: Ledger, warmup: Int) -> List<Rung> {
+  require 0 <= warmup < ledger.rounds.size
+
+  spec is_long_enough = ledger.rounds.size - warmup >= 20
+  claim result.is_sorted()
+  claim every rung in 0..ledger.experiment.copies {
+    spec rate = swaps_up(ledger, warmup, rung)
+    result.has(rung) == (is_long_enough and 10 * rate.made < rate.offered)
+  }
+
+  if ledger.rounds.size - warmup < fewest_rounds_to_check { return [] }
+
+  var rare = List<Rung>()
+  for rung in 0..ledger.experiment.copies {
+    if swaps_up(ledger, warmup, rung).is_below(rare_percent) { rare.push(rung) }
+  }
+
+  rare
 }
 
 // The rungs whose susceptibility differs too much between the first and the last half of the rounds

@@ -48,8 +48,8 @@ test "the warm-up is left out" {
   for rung, entry in ledger.rounds[4].entries {
     found = measure(ledger, 4, rung)
     expect found.energy == F64(entry.reading.energy) / 9.0 and found.heat_capacity == 0.0
-    expect found.swaps_offered == [1, 0, 1, 0][rung]
-    expect found.swaps_made == Int(entry.next_rung == rung + 1)
+    expect found.swaps_up.offered == [1, 0, 1, 0][rung]
+    expect found.swaps_up.made == Int(entry.next_rung == rung + 1)
   }
 }
 
@@ -64,4 +64,17 @@ test disagree {
   3.10001, 1.0  => true
   100.0, 300.05 => false
   100.0, 300.15 => true
+}
+
+fn is_below(made: Size, offered: Size, percent: u8) -> Bool {
+  SwapRate { offered, made }.is_below(percent)
+}
+
+test is_below {
+  0, 0, 10       => false
+  0, 1, 1        => true
+  1, 10, 10      => false
+  99, 1000, 10   => true
+  999, 1000, 100 => true
+  7, 7, 100      => false
 }

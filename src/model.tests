@@ -42,4 +42,15 @@ pub fn plain_run(experiment: Experiment, rounds: Int) -> List<List<Entry>> {
   record
 }
 
+// The share of a rung's offers to the rung above that led to a swap, after `warmup`.
+pub fn plain_swap_share(record: [List<Entry>], warmup: Int, rung: Int) -> F64 {
+  var offers = 0.0, swaps = 0.0
+  for round in warmup..record.size {
+    if (round + rung) % 2 == 0 { offers += 1.0 }
+    if record[round][rung].next_rung == rung + 1 { swaps += 1.0 }
+  }
+
+  swaps / offers
+}
+
 pub fn entries_of(ledger: Ledger) -> List<List<Entry>> { ledger.rounds.map(round => round.entries) }

@@ -3,7 +3,7 @@ import unicode
 import ./experiment { Rung }
 import ./journeys { journeys }
 import ./ledger { Ledger, Round }
-import ./measurements { Measurement }
+import ./measurements { SwapRate }
 
 const journey_width = 48
 const bars: List<Text> = ["▁", "▂", "▃", "▄", "▅", "▆", "▇", "█"]
@@ -15,7 +15,10 @@ pub fn results(ledger: Ledger, warmup: Int) -> Text {
     + "{experiment.sweeps.with_noun("sweep", "sweeps")}, seed {experiment.seed}, "
     + "{experiment.start.name} start\n"
 
-  measured = measurement_table(ledger, warmup) + settling_warning(ledger, warmup)
+  measured = measurement_table(ledger, warmup)
+    + settling_warning(ledger, warmup)
+    + swap_warning(ledger, warmup)
+
   [heading, measured, journey_table(ledger)].join("\n")
 }
 
@@ -37,16 +40,16 @@ fn measurement_table(ledger: Ledger, warmup: Int) -> Text {
       found.susceptibility,
     ]
 
-    rows.push(["{rung}"] + numbers.map(number => number.to_fixed(4)) + [swap_rate(found)])
+    rows.push(["{rung}"] + numbers.map(number => number.to_fixed(4)) + [swap_rate(found.swaps_up)])
   }
 
   "Measurements per spin, after {warmup.with_noun("round", "rounds")} of warm-up\n"
     + unicode.format_table(rows, [:right; 7])
 }
 
-fn swap_rate(found: Measurement) -> Text {
-  if found.swaps_offered == 0 { return "-" }
-  "{(100.0 * F64(found.swaps_made) / F64(found.swaps_offered)).to_fixed(0)}%"
+fn swap_rate(rate: SwapRate) -> Text {
+  if rate.offered == 0 { return "-" }
+  "{(100.0 * F64(rate.made) / F64(rate.offered)).to_fixed(0)}%"
 }
 
 // One line, or nothing if the check finds no fault.
@@ -55,9 +58,17 @@ fn settling_warning(ledger: Ledger, warmup: Int) -> Text {
     else return "Too few rounds to tell whether the rungs have settled.\n"
 
   if rungs.is_empty() { return "" }
-  numbers = rungs.map(rung => "{rung}").join(", ")
-  "Rungs that have not settled: {numbers}. Try more --rounds or --sweeps.\n"
+  "Rungs that have not settled: {rung_list(rungs)}. Try more --rounds or --sweeps.\n"
 }
+
+// Likewise.
+fn swap_warning(ledger: Ledger, warmup: Int) -> Text {
+  rungs = measurements.rarely_swapping_rungs(ledger, warmup)
+  if rungs.is_empty() { return "" }
+  "Rungs that rarely swap up: {rung_list(rungs)}. Add temperatures, or use --fit.\n"
+}
+
+fn rung_list(rungs: [Rung]) -> Text { rungs.map(rung => "{rung}").join(", ") }
 
 fn journey_table(ledger: Ledger) -> Text {
   hottest = ledger.experiment.copies - 1

@@ -1,6 +1,6 @@
 import ./cluster { Scenario }
 import ./experiment { Experiment, Start }
-import ./model { plain_run }
+import ./model { plain_run, plain_swap_share }
 import ./replica { Entry }
 import ./samples { FewCopies, small_experiment }
 import ./worker { Plan }
@@ -100,8 +100,8 @@ test "the measurement table averages the textbook run after the warm-up" (
   }
 }
 
-// What has to follow the measurement table, worked out from the textbook run.
-fn plain_remarks(experiment: Experiment, measured: [List<Entry>]) -> List<Text> {
+// What has to be said of settling, worked out from the textbook run.
+fn plain_settling(experiment: Experiment, measured: [List<Entry>]) -> List<Text> {
   if measured.size <= 19 {
     return ["Too few rounds to tell whether the rungs have settled."]
   }
@@ -124,11 +124,22 @@ fn plain_remarks(experiment: Experiment, measured: [List<Entry>]) -> List<Text> 
   ["Rungs that have not settled: {named.join(", ")}. Try more --rounds or --sweeps."]
 }
 
+// What has to be said of swaps after `warmup`, likewise.
+fn plain_rare_swaps(record: [List<Entry>], warmup: Int) -> List<Text> {
+  var named = List<Text>()
+  for rung in 0..record[0].size - 1 {
+    if plain_swap_share(record, warmup, rung) < 0.1 { named.push("{rung}") }
+  }
+
+  if named.is_empty() or record.size - warmup <= 19 { return [] }
+  ["Rungs that rarely swap up: {named.join(", ")}. Add temperatures, or use --fit."]
+}
+
 // On both sides of the fewest that are checked, and few enough that rungs are often named.
 type MeasuredRounds = Int where 17 <= it <= 45
 type ShortWarmup = Int where 0 <= it <= 12
 
-test "a rung is named just when the halves of the textbook run disagree" (
+test "a rung is named just when the textbook run's halves disagree, or it rarely swaps up" (
   seed: u64,
   start: Start,
   copies: FewCopies,
@@ -141,7 +152,8 @@ test "a rung is named just when the halves of the textbook run disagree" (
   rounds = warmup + measured
   printed = results(recorded(experiment, rounds), warmup)
 
-  remarks = plain_remarks(experiment, plain_run(experiment, rounds)[warmup..])
+  record = plain_run(experiment, rounds)
+  remarks = plain_settling(experiment, record[warmup..]) + plain_rare_swaps(record, warmup)
   expected = remarks + ["", "Journeys, from ▁ (coldest) to █ (hottest)"]
   expect printed.lines()[4 + copies..].first_items(expected.size).join("\n") == expected.join("\n")
 }
