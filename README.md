@@ -51,6 +51,9 @@ named, after any line about settling:
 
     Rungs that rarely swap up: 2, 3. Add temperatures, or use --fit.
 
+`--temperatures 1.8,2.269,3` gives the ladder, with a copy for each temperature. It takes two or
+more, strictly rising, and can't go with `--copies`, `--coldest` or `--hottest`.
+
 ## How it works
 Every worker follows the same rules, which are in src/worker.stet and its two parts.
 

@@ -36,7 +36,8 @@ fn Worker.negotiate(edit self, id: CopyId) {
 // Says again all that a copy has said in the open round. A copy that has settled and moved on still
 // repeats its offer, since its partner may never have got it.
 fn Worker.repeat(edit self, id: CopyId) {
-  if @replica(id).last_outcome is some(outcome) and outcome.round == @ledger.open_round() {
+  last_outcome = copy @replica(id).last_outcome
+  if last_outcome is some(outcome) and outcome.round == @ledger.open_round() {
     @send_offer(outcome.offer())
     @send(@peers.keeper(), :outcome(outcome))
   } else {

@@ -1,10 +1,9 @@
 // Everything that the measurements depend on. Nothing here is about workers or the network.
 import random
 import ./grid { Side }
+import ./ladder { CopyCount, Ladder, Temperature }
 
-// The upper limits are far beyond any practical run, and keep products within 64 bits.
-pub type Temperature = Decimal(3) where 0 < it <= 1_000_000
-pub type CopyCount = Int where 2 <= it <= 1_000_000
+// The upper limit is far beyond any practical run, and keeps products within 64 bits.
 pub type SweepCount = Int where 1 <= it <= 1_000_000
 
 // A place on the ladder of temperatures. Rung 0 is the coldest.
@@ -17,20 +16,31 @@ pub type CopyId = Size
 // can outlast the warm-up.
 pub type Start = ordered | random
 
+pub type Spacing =
+  | geometric(coldest: Temperature, hottest: Temperature)  // rising by a constant factor
+  | listed(Frozen<Ladder>)  // shared, since most messages hold the experiment
+
 pub data Experiment {
   seed: u64,
   start: Start,
   side: Side,
   sweeps: SweepCount,  // in each round
   copies: CopyCount,   // and as many rungs
-  coldest: Temperature,
-  hottest: Temperature,
-} where coldest < hottest
+  spacing: Spacing,
+}
+  where match spacing {
+    :geometric(coldest, hottest) => coldest < hottest
+    :listed(ladder) => ladder.temperatures.size == copies
+  }
 
-// Each rung is hotter than the one below it by the same factor.
 pub fn Experiment.temperature(self, rung: Rung) -> F64 {
-  ratio = F64(@hottest.units) / F64(@coldest.units)
-  F64(@coldest.units) / 1000.0 * ratio.pow(F64(rung) / F64(@copies - 1))
+  match @spacing {
+    :geometric(coldest, hottest) => {
+      ratio = F64(hottest.units) / F64(coldest.units)
+      F64(coldest.units) / 1000.0 * ratio.pow(F64(rung) / F64(@copies - 1))
+    }
+    :listed(ladder) => F64(ladder.temperatures[rung].units) / 1000.0
+  }
 }
 
 pub fn Experiment.spins(self) -> Int { @side * @side }

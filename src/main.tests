@@ -365,3 +365,49 @@ test "rare swaps are named after 20 measured rounds, and not after 19 or in the 
     expect not run_command("{study} --warmup 1 --csv").stdout.contains("rarely")
   })
 }
+
+test "a run on the researcher's own temperatures" with scenarios {
+  study = "--temperatures 1.2,2.269,2.3,5 --side 8 --rounds 60 --sweeps 3 --seed 2"
+  faults = each("", "--workers 3 --crash 0@2ms..20ms --loss 10")
+  with_tool(() => {
+    expect run_command("{study} {faults}").stdout == """
+      4 copies of a 8 x 8 grid, 60 rounds of 3 sweeps, seed 2, ordered start
+
+      Measurements per spin, after 6 rounds of warm-up
+      rung  temperature   energy  magnetization  heat capacity  susceptibility  swaps up
+         0       1.2000  -1.9954         0.9988         0.0248          0.0019        7%
+         1       2.2690  -1.4780         0.7853         0.8024          0.9509      100%
+         2       2.3000  -1.5324         0.8090         1.0620          1.0464        4%
+         3       5.0000  -0.4167         0.1788         0.0726          0.1794         -
+      Rungs that rarely swap up: 0, 2. Add temperatures, or use --fit.
+
+      Journeys, from ▁ (coldest) to █ (hottest)
+      copy  last rung  swaps  round trips  rung over time
+         0          0     14            0  ▁▁▁▁▁▁▁▁▁▁▁▆▆▃▃▆▃▃▆▃▃▆▃▃▆▆▃▆▆▁▁▁▁▁▁▁▁▁▁▁▁▁▁▁▁▁▁▁
+         1          1     20            0  ▃▃▆▆▃▆▆▃▆▆▃▁▁▁▁▁▁▁▁▁▁▁▁▁▁▁▁▁▁▃▆▆▃▆▆▃▃▆▃▃▆▃▃▆▃▃▆▃
+         2          3     17            0  ▆▆▃▃▆▃▃▆▃▃▆▃▃▆▆▃▆▆▃▆▆▃▆▆▃▃██████████████████████
+         3          2     15            0  ██████████████████████████▆▃▃▆▃▃▆▃▃▆▆▃▆▆▃▆▆▃▆▆▃▆
+
+      """
+  })
+}
+
+test "listing the temperatures of a spaced ladder changes nothing" with scenarios {
+  study = "--side 4 --sweeps 2 --rounds 30 {each("", "--csv")}"
+  with_tool(() => {
+    expect run_command("{study} --temperatures 1,2,4").stdout
+      == run_command("{study} --copies 3 --coldest 1 --hottest 4").stdout
+  })
+}
+
+test "wrong temperatures are refused, and so is a second way to give the ladder" with scenarios {
+  with_tool(() => {
+    for ladder in ["2", "2,2", "3,2", "0,1", "-1,2", "1,2.0001", "1,,2", "1,1000001"] {
+      expect_refusal("--temperatures {ladder}", "--temperatures")
+    }
+
+    for other in ["--copies 8", "--copies 3", "--coldest 1.8", "--coldest 4", "--hottest 3"] {
+      expect_refusal("--temperatures 1.8,2.269,3 {other}", "--temperatures can't go with")
+    }
+  })
+}

@@ -1,35 +1,44 @@
 // The command line.
 import cli
 import ./cluster { Scenario }
-import ./experiment { CopyCount, Experiment, Start, SweepCount, Temperature }
+import ./experiment { Experiment, Spacing, Start, SweepCount }
 import ./grid { Side }
 import ./incidents { Outage, SpeedChange }
+import ./ladder { CopyCount, Ladder, Temperature }
 import ./network { Conditions, Latency, Percent }
 import ./worker { Plan, RoundCount, WorkerCount }
+
+const usual_copies = 8
+const usual_coldest: Temperature = 1.8
+const usual_hottest: Temperature = 3.0
 
 // Runs copies of a magnetic grid at a ladder of temperatures, on simulated workers.
 // The results go to standard output, and an account of the workers to standard error.
 pub data Options {
-  seed: u64 = 1,               // decides every spin and every swap
-  side: Side = 16,             // the grid is N by N spins
-  start: Start = :ordered,     // all spins up, or each one at random
-  copies: CopyCount = 8,       // how many copies, and so how many temperatures
-  coldest: Temperature = 1.8,  // the bottom of the ladder
-  hottest: Temperature = 3.0,  // the top of the ladder
-  rounds: RoundCount = 1000,   // how many rounds of sweeps and swaps
-  sweeps: SweepCount = 20,     // passes over a grid in each round
-  warmup: Size?,               // rounds to leave out of the averages, or else the first tenth
-  csv: Bool,                   // print every round as CSV, in place of the tables
-  workers: WorkerCount = 4,    // how many workers, which are numbered from 0
-  speed: List<SpeedChange>,    // a worker's spins per microsecond, in place of 10
-  crash: List<Outage>,         // these workers lose everything, and restart at the end, if any
-  latency: Latency = 100us,    // a message takes from one to two times this
-  loss: Percent = 0,           // the percentage of messages that are lost
-  duplicates: Percent = 0,     // the percentage that arrive twice
-  cut: List<Outage>,           // these workers are cut off from the rest
-  network_seed: u64 = 1,       // decides what happens to each message
+  seed: u64 = 1,              // decides every spin and every swap
+  side: Side = 16,            // the grid is N by N spins
+  start: Start = :ordered,    // all spins up, or each one at random
+  copies: CopyCount?,         // how many copies, and so how many temperatures, or else 8
+  coldest: Temperature?,      // the bottom of the ladder, or else 1.8
+  hottest: Temperature?,      // the top of the ladder, or else 3
+  temperatures: Ladder?,      // the whole ladder, rising, in place of the three above
+  rounds: RoundCount = 1000,  // how many rounds of sweeps and swaps
+  sweeps: SweepCount = 20,    // passes over a grid in each round
+  warmup: Size?,              // rounds to leave out of the averages, or else the first tenth
+  csv: Bool,                  // print every round as CSV, in place of the tables
+  workers: WorkerCount = 4,   // how many workers, which are numbered from 0
+  speed: List<SpeedChange>,   // a worker's spins per microsecond, in place of 10
+  crash: List<Outage>,        // these workers lose everything, and restart at the end, if any
+  latency: Latency = 100us,   // a message takes from one to two times this
+  loss: Percent = 0,          // the percentage of messages that are lost
+  duplicates: Percent = 0,    // the percentage that arrive twice
+  cut: List<Outage>,          // these workers are cut off from the rest
+  network_seed: u64 = 1,      // decides what happens to each message
 }
-  where coldest < hottest, "--coldest has to be below --hottest",
+  where temperatures is none or (copies is none and coldest is none and hottest is none),
+    "--temperatures can't go with --copies, --coldest or --hottest",
+    (coldest else usual_coldest) < (hottest else usual_hottest),
+    "--coldest has to be below --hottest",
     (warmup else 0) < rounds, "--warmup has to be less than --rounds",
     speed.all(change => change.worker < workers), "--speed names a worker that doesn't exist",
     all_exist(crash, workers), "--crash names a worker that doesn't exist",
@@ -39,6 +48,7 @@ pub Options is cli.Cli {
   start as "--start",
   coldest as "--coldest T",
   hottest as "--hottest T",
+  temperatures as "--temperatures T,...",
   speed as "--speed W=N[@TIME]",
   crash as "--crash W,...@TIME[..END]",
   cut as "--cut W,...@TIME[..END]"
@@ -59,19 +69,30 @@ pub fn Options.warmup_rounds(self) -> Int {
 
 pub fn Options.plan(self) -> Plan {
   claim result.rounds == @rounds and result.workers == @workers
-  claim result.experiment.seed == @seed and result.experiment.copies == @copies
+  claim result.experiment.seed == @seed and result.experiment.start == @start
   claim result.experiment.side == @side and result.experiment.sweeps == @sweeps
-  claim result.experiment.coldest == @coldest and result.experiment.hottest == @hottest
-  claim result.experiment.start == @start
+  claim match result.experiment.spacing {
+    :listed(ladder) => @temperatures == ladder.value
+    :geometric(coldest, hottest) => @temperatures is none
+      and result.experiment.copies == (@copies else 8)
+      and coldest == (@coldest else 1.8)
+      and hottest == (@hottest else 3)
+  }
+
+  (copies, spacing) = if @temperatures is some(ladder) {
+    (ladder.temperatures.size, Spacing.listed(Frozen.of(ladder)))
+  } else {
+    ends = Spacing.geometric(@coldest else usual_coldest, @hottest else usual_hottest)
+    (@copies else usual_copies, ends)
+  }
 
   experiment = Experiment {
     seed: @seed,
     start: @start,
     side: @side,
     sweeps: @sweeps,
-    copies: @copies,
-    coldest: @coldest,
-    hottest: @hottest,
+    copies,
+    spacing,
   }
 
   Plan { experiment, rounds: @rounds, workers: @workers }

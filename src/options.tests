@@ -8,8 +8,7 @@ test "with no options, it's the run that README.md shows, with no faults" {
     side: 16,
     sweeps: 20,
     copies: 8,
-    coldest: 1.8,
-    hottest: 3,
+    spacing: :geometric(1.8, 3),
   }
 
   expect options.plan() == Plan { experiment, rounds: 1000, workers: 4 }
@@ -30,11 +29,16 @@ test "each option of the experiment reaches the plan" {
     side: 5,
     sweeps: 3,
     copies: 6,
-    coldest: 0.125,
-    hottest: 9,
+    spacing: :geometric(0.125, 9),
   }
 
   expect options.plan() == Plan { experiment, rounds: 30, workers: 4 }
+}
+
+test "listed temperatures reach the plan, with a copy for each" {
+  experiment = parsed("--temperatures 0.5,2.269,7").plan().experiment
+  expect List.filled_by(experiment.copies, rung => experiment.temperature(rung))
+    == [0.5, 2.269, 7.0]
 }
 
 test "each fault reaches the scenario, including those that never end" {

@@ -148,7 +148,7 @@ test "a rung is named just when the textbook run's halves disagree, or it rarely
 ) {
   // At these temperatures no rung is exactly on the limit, where the two could round differently.
   small = small_experiment(seed, copies, start)
-  experiment = Experiment { ..small, side: 7, coldest: 1.637, hottest: 3.001 }
+  experiment = Experiment { ..small, side: 7, spacing: :geometric(1.637, 3.001) }
   rounds = warmup + measured
   printed = results(recorded(experiment, rounds), warmup)
 

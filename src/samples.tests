@@ -8,5 +8,5 @@ pub fn small_experiment(
   copies: FewCopies = 4,
   start: Start = :random,
 ) -> Experiment {
-  Experiment { seed, start, side: 3, sweeps: 1, copies, coldest: 2, hottest: 8 }
+  Experiment { seed, start, side: 3, sweeps: 1, copies, spacing: :geometric(2, 8) }
 }

@@ -31,7 +31,7 @@ test "an uphill swap is taken as often as Metropolis says" {
 
 test "high on a long ladder, the chance comes from those two temperatures" {
   // Rungs 7 and 8 are at 128 and 256, so a gap of 256 is crossed with a chance of 1 / e.
-  experiment = Experiment { ..small_experiment(), copies: 9, coldest: 1, hottest: 256 }
+  experiment = Experiment { ..small_experiment(), copies: 9, spacing: :geometric(1, 256) }
   var swaps = 0
   for round in 1..20_000 by 2 { swaps += 8 - next_rung(experiment, round, 8, -744, -1000) }
   expect 3550 <= swaps <= 3810
