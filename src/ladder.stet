@@ -20,6 +20,31 @@ pub fn Ladder.of(take temperatures: List<Temperature>) -> Ladder? {
   Ladder { temperatures }
 }
 
+pub fn Ladder.between(coldest: Temperature, hottest: Temperature) -> Ladder {
+  proved require coldest < hottest
+
+  Ladder { temperatures: [coldest, hottest] }
+}
+
+// Puts a temperature in its place, unless it's there already.
+pub fn Ladder.add(edit self, temperature: Temperature) {
+  proved require @temperatures.size < 1_000_000
+
+  claim every each: Temperature {
+    @temperatures.has(each) == (each == temperature or (old @temperatures).has(each))
+  }
+
+  claim (old @temperatures).size <= @temperatures.size <= (old @temperatures).size + 1
+
+  place = @temperatures.partition_point(each => each < temperature)
+  if @temperatures.get(place) != temperature { @temperatures.insert(place, temperature) }
+}
+
+// Between a rung and the one above, rounded down to a thousandth.
+pub fn Ladder.midway(self, rung: Size) -> Temperature {
+  Temperature(Thousandths.units((@temperatures[rung].units + @temperatures[rung + 1].units) / 2))
+}
+
 pub Ladder is Shown {
   fn text(self) -> Text { @temperatures.map(temperature => "{temperature}").join(",") }
 }

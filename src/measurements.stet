@@ -10,7 +10,13 @@ const rare_percent = 10
 pub data SwapRate { offered: Size, made: Size }
 
 // A rung that has made no offers, such as the hottest, is below nothing.
-pub fn SwapRate.is_below(self, percent: u8) -> Bool { i128(@made) * 100 < i128(@offered) * percent }
+pub fn SwapRate.is_below(self, percent: Int) -> Bool {
+  i128(@made) * 100 < i128(@offered) * percent
+}
+
+pub fn SwapRate.is_lower_than(self, other: SwapRate) -> Bool {
+  i128(@made) * other.offered < i128(other.made) * @offered
+}
 
 // The four quantities of the magnet are per spin.
 pub data Measurement {

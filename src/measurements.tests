@@ -66,7 +66,7 @@ test disagree {
   100.0, 300.15 => true
 }
 
-fn is_below(made: Size, offered: Size, percent: u8) -> Bool {
+fn is_below(made: Size, offered: Size, percent: Int) -> Bool {
   SwapRate { offered, made }.is_below(percent)
 }
 
