@@ -43,6 +43,11 @@ pub fn Experiment.temperature(self, rung: Rung) -> F64 {
   }
 }
 
+// The same experiment on another ladder, with a copy for each temperature.
+pub fn Experiment.on(self, ladder: Ladder) -> Experiment {
+  Experiment { ..self, copies: ladder.temperatures.size, spacing: :listed(Frozen.of(ladder)) }
+}
+
 pub fn Experiment.spins(self) -> Int { @side * @side }
 
 // How many spins one copy updates in one round.

@@ -1,5 +1,6 @@
 // Experiments that are small enough for any test.
 import ./experiment { Experiment, Start }
+import ./fit { Fit, Goal }
 
 pub type FewCopies = Int where 2 <= it <= 6
 
@@ -9,4 +10,13 @@ pub fn small_experiment(
   start: Start = :random,
 ) -> Experiment {
   Experiment { seed, start, side: 3, sweeps: 1, copies, spacing: :geometric(2, 8) }
+}
+
+type FewTrialRounds = Int where 2 <= it <= 24
+type LittleRoom = Int where 2 <= it <= 10
+
+pub data SmallFit { goal: Goal, trial_rounds: FewTrialRounds, max_copies: LittleRoom }
+
+pub fn SmallFit.fit(self) -> Fit {
+  Fit { goal: @goal, trial_rounds: @trial_rounds, max_copies: @max_copies }
 }
