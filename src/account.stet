@@ -11,6 +11,12 @@ pub fn account(run: Run) -> Text {
 
   traffic = run.traffic
   needed = run.ledger.rounds.size * run.ledger.experiment.copies
+    + run.log.sum(entry => if entry.news is :ended(trial) {
+      trial.rounds * trial.copies
+    } else {
+      0
+    })
+
   lines.push("Finished in {time_text(run.time)} of simulated time")
   lines.push("Jobs by worker: {spaced(run.jobs)} ({run.jobs.sum() - needed} done again)")
   lines.push("Messages: {traffic.sent} sent, {traffic.lost} lost, {traffic.duplicated} duplicated")
@@ -27,6 +33,7 @@ fn describe(news: News) -> Text {
     :reconnected => "is reconnected"
     :placed(placement) =>
       "places the copies on workers {spaced(placement.hosts.map(id => Int(id)))}"
+    :ended(trial) => "ends trial {trial.number}, with {trial.copies} copies"
   }
 }
 

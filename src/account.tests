@@ -6,7 +6,7 @@ import ./worker { Plan }
 test "the account gives each figure of the run" {
   plan = Plan { experiment: small_experiment(copies: 4), rounds: 3, workers: 2 }
   run = Run {
-    ledger: cluster.run(plan, Scenario {}).ledger,
+    ..cluster.run(plan, Scenario {}),
     time: 1_234_567us,
     log: [LogEntry { at: 2005us, worker: 1, news: :crashed }],
     jobs: [9, 8],

@@ -1,11 +1,12 @@
 // Runs workers on simulated machines, joined by the simulated network.
 import ./incidents { Outage, Speed, SpeedChange }
 import ./ledger { Ledger }
-import ./messages { Message }
+import ./messages { Message, Opening }
 import ./network { Conditions, Network, Traffic }
 import ./placement { JobTime, Placement, WorkerId }
+import ./stage { Stage }
 import ./timeline { Timeline }
-import ./worker { Event, Job, Plan, Worker }
+import ./worker { Event, Job, Plan, Trial, Worker }
 
 const usual_speed = 10
 
@@ -26,11 +27,13 @@ pub type News =
   | cut_off
   | reconnected
   | placed(Placement)
+  | ended(Trial)  // for the first time
 
 pub data LogEntry { at: Duration, worker: WorkerId, news: News }
 
 pub data Run {
-  ledger: Ledger,  // of the first worker to finish
+  stage: Stage,    // the real run
+  ledger: Ledger,  // of the first worker to finish it
   time: Duration,
   log: List<LogEntry>,
   jobs: List<Int>,  // done by each worker
@@ -48,7 +51,7 @@ type Machine {
 type Happening =
   | heartbeat
   | job_ends(Job)
-  | arrival(from: WorkerId, Message)
+  | arrival(from: WorkerId, Frozen<Opening>, Message)
   | change_speed(Speed)
   | outage_begins
   | outage_ends
@@ -62,6 +65,7 @@ type Cluster {
   network: Network,
   timeline: Timeline<(WorkerId, Happening)>,
   log: List<LogEntry> = [],
+  trials_ended: Size = 0,
 }
   claim every machine in @machines {
     if machine.worker is some(worker) { worker.plan == @plan }
@@ -70,7 +74,11 @@ type Cluster {
 pub fn run(plan: Plan, scenario: Scenario) -> Run {
   // With `ledger.ledgers_agree`, this says that the scenario has no effect on what's recorded.
   claim if succeeds {
-    result.ledger.experiment == plan.experiment and result.ledger.rounds.size == plan.rounds
+    result.stage.given == plan.experiment
+      and result.stage.fit == plan.fit
+      and not result.stage.is_trial()
+      and result.ledger.experiment == result.stage.experiment()
+      and result.ledger.rounds.size == plan.rounds
   }
 
   var cluster = Cluster.new(plan, scenario)
@@ -78,7 +86,7 @@ pub fn run(plan: Plan, scenario: Scenario) -> Run {
     (id, happening) = cluster.timeline.next() else fail NobodyLeft {}
     cluster.apply(id, happening)
     if cluster.machines[id].worker is some(worker) and worker.is_done() {
-      return cluster.summary(worker.ledger)
+      return cluster.summary(worker.stage(), worker.ledger)
     }
   }
 }
@@ -121,7 +129,7 @@ fn Cluster.apply(edit self, id: WorkerId, happening: Happening) {
     to == id and match event {
       :heartbeat(time) => time == (old self).job_time(id)
       :finished(job) => happening == :job_ends(job)
-      :received(from, _) => happening is :arrival(sender, _) and from == sender
+      :received(from, _, _) => happening is :arrival(sender, _, _) and from == sender
     }
   }
 
@@ -134,7 +142,7 @@ fn Cluster.apply(edit self, id: WorkerId, happening: Happening) {
       @machines[id].jobs += 1
       @deliver(id, :finished(job))
     }
-    :arrival(from, message) => @deliver(id, :received(from, message))
+    :arrival(from, opening, message) => @deliver(id, :received(from, opening, message))
     :change_speed(speed) => {
       @machines[id].speed = speed
       @note(id, :changed_speed(speed))
@@ -173,7 +181,7 @@ fn Cluster.restart(edit self, id: WorkerId) {
 
 fn Cluster.deliver(edit self, id: WorkerId, event: Event) {
   claim before Timeline<(WorkerId, Happening)>.add(_, _, due) {
-    if due.1 is :arrival(from, _) { from == id }
+    if due.1 is :arrival(from, _, _) { from == id }
   }
 
   // Or a message could get across a cut.
@@ -182,11 +190,15 @@ fn Cluster.deliver(edit self, id: WorkerId, event: Event) {
   edit worker = @machines[id].worker else return
   for action in worker.handle(event) {
     match action {
-      :send(to, message) => for delay in @network.carry(@timeline.now, id, to, message) {
-        @timeline.add(delay, (to, :arrival(id, message)))
+      :send(to, opening, message) => for delay in @network.carry(@timeline.now, id, to, message) {
+        @timeline.add(delay, (to, :arrival(id, opening, message)))
       }
       :begin(job) => @timeline.add(@job_time(id) * 1us, (id, :job_ends(job)))
       :log(placement) => @note(id, :placed(placement))
+      :ended(trial) => if trial.number > @trials_ended {
+        @trials_ended = trial.number
+        @note(id, :ended(trial))
+      }
     }
   }
 }
@@ -199,8 +211,9 @@ fn Cluster.note(edit self, worker: WorkerId, take news: News) {
   @log.push(LogEntry { at: @timeline.now, worker, news })
 }
 
-fn Cluster.summary(self, ledger: Ledger) -> Run {
+fn Cluster.summary(self, stage: Stage, ledger: Ledger) -> Run {
   Run {
+    stage,
     ledger,
     time: @timeline.now,
     log: @log,

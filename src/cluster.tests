@@ -1,8 +1,8 @@
 import random
 import ./experiment { Experiment, Start }
 import ./incidents { Outage }
-import ./model { entries_of, plain_run }
-import ./samples { FewCopies, small_experiment }
+import ./model { entries_of, plain_fit, plain_run }
+import ./samples { FewCopies, SmallFit, small_experiment }
 
 type FewWorkers = Int where 1 <= it <= 5
 
@@ -190,13 +190,36 @@ test "whatever goes wrong, a survivor finishes the textbook run" (
   expect entries_of(done.ledger) == plain_run(experiment, 80)
 }
 
+fn trials(done: Run) -> List<Trial> {
+  done.log.filter_map(entry => if entry.news is :ended(trial) { trial } else { none })
+}
+
+test "whatever goes wrong, a survivor finishes the textbook's fit and its run" (
+  seed: u64,
+  start: Start,
+  copies: FewCopies,
+  workers: FewWorkers,
+  small: SmallFit,
+) {
+  experiment = small_experiment(seed, copies, start)
+  fit = small.fit()
+  done = run(Plan { experiment, rounds: 40, workers, fit }, random_scenario(seed, workers))
+
+  expected = plain_fit(experiment, fit)
+  expect done.stage.task == :real_run(expected.fitted)
+  expect entries_of(done.ledger) == plain_run(experiment.on(expected.fitted.ladder), 40)
+  expect trials(done) == List.filled_by(expected.fitted.trials, at => {
+    Trial { number: at + 1, copies: expected.copies_by_trial[at], rounds: fit.trial_rounds }
+  })
+}
+
 // The tests above would pass if no fault ever happened. Those below look at the faults themselves.
 
 test "a duplicated message reaches its worker twice" {
   var cluster = Cluster.new(timed_plan(2), Scenario { network: Conditions { duplicates: 100 } })
   var statuses = 0
   while cluster.timeline.next() is some((id, happening)) and cluster.timeline.now < 2ms {
-    if id == 1 and happening is :arrival(0, :status(_)) { statuses += 1 }
+    if id == 1 and happening is :arrival(0, _, :status(_)) { statuses += 1 }
     cluster.apply(id, happening)
   }
 

@@ -5,8 +5,8 @@ part of worker
 fn Worker.next_job(self) -> Job? {
   due = @hosted.filter_map(id => {
     replica = @replica(id)
-    if replica.has_swept() or replica.round == @plan.rounds { return none }
-    Job { id, round: replica.round }
+    if replica.has_swept() or replica.round == @rounds() { return none }
+    Job { stage: @stage().number, id, round: replica.round }
   })
 
   due.min_by(job => job.round)
@@ -15,8 +15,8 @@ fn Worker.next_job(self) -> Job? {
 fn Worker.finish(edit self, job: Job) {
   @is_busy = false
 
-  // A later grid may have come meanwhile.
-  if @replica(job.id).round != job.round { return }
+  // A later stage or a later grid may have come meanwhile.
+  if job.stage != @stage().number or @replica(job.id).round != job.round { return }
   @replica(job.id).sweep()
   @negotiate(job.id)
 }
@@ -87,6 +87,16 @@ fn Worker.record(edit self, rounds: [Frozen<Round>]) {
   }
 
   if not is_news { return }
+  if @has_ended_trial() {
+    trial = Trial {
+      number: @stage().number + 1,
+      copies: @ledger.experiment.copies,
+      rounds: @rounds(),
+    }
+
+    @actions.push(:ended(trial))
+  }
+
   open_round = @ledger.open_round()
   @offers.retain((_, offer) => offer.round >= open_round)
   for replica in replace(edit @early_grids, []) { @keep(replica) }

@@ -43,7 +43,7 @@ fn Worker.take_up_copies(edit self) {
   for id, host in @placement.hosts {
     if host != @id { continue }
     @hosted.push(id)
-    if not @replicas.has(id) { @replicas[id] = Replica.new(@plan.experiment, id) }
+    if not @replicas.has(id) { @replicas[id] = Replica.new(@ledger.experiment, id) }
   }
 }
 
@@ -51,7 +51,7 @@ fn Worker.ask_for_grids(edit self) {
   for id in copy @hosted {
     round = @replica(id).round
     if round >= @ledger.open_round() { continue }
-    if @peers.furthest_past(round, peer => peer.grid_rounds[id]) is some(owner) {
+    if @peers.furthest_past(@stage().number, round, peer => peer.grid_rounds[id]) is some(owner) {
       @send(owner, :want_grid(id))
     }
   }

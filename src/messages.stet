@@ -3,9 +3,15 @@ import ./experiment { CopyId }
 import ./ledger { Round }
 import ./placement { JobTime, Placement, WorkerId }
 import ./replica { Offer, Outcome, Replica }
+import ./stage { Stage }
+
+// A stage, and where its copies were placed when it began. Every message travels with its sender's
+// opening, so any one of them is enough to bring a worker that's behind into that stage.
+pub data Opening { stage: Stage, placement: Placement }
 
 // What a worker tells the others at each heartbeat.
 pub data Status {
+  stage: Size,  // by its number
   open_round: Size,
   job_time: JobTime,
   placement: Placement,
@@ -20,3 +26,4 @@ pub type Message =
   | want_rounds(first: Size)
   | grid(Frozen<Replica>)  // as a backup, or for a new host
   | want_grid(CopyId)
+  | opened  // from the keeper, so that the others hear of a new stage at once

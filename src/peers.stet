@@ -113,11 +113,12 @@ pub fn Peers.candidates(self) -> List<Candidate>? {
   candidates
 }
 
-// Finds the worker that has got furthest by some measure, if that's further than `own`.
-pub fn Peers.furthest_past(self, own: Int, progress: fn(Status) -> Int) -> WorkerId? {
+// Finds the worker that has got furthest in a stage by some measure, if that's further than `own`.
+pub fn Peers.furthest_past(self, stage: Size, own: Int, progress: fn(Status) -> Int) -> WorkerId? {
   var best = own, found: WorkerId? = none
   for id, peer in @peers {
-    if @seems_up(id) and peer.status is some(status) and progress(status) > best {
+    status = peer.status else continue
+    if @seems_up(id) and status.stage == stage and progress(status) > best {
       best = progress(status)
       found = id
     }

@@ -1,7 +1,14 @@
 import ./placement { Placement }
 
 fn Peers.tell(edit self, from: WorkerId, job_time: JobTime, open_round: Size = 0) {
-  status = Status { open_round, job_time, placement: Placement.first(2, 1), grid_rounds: [0, 0] }
+  status = Status {
+    stage: 0,
+    open_round,
+    job_time,
+    placement: Placement.first(2, 1),
+    grid_rounds: [0, 0],
+  }
+
   @hear(from)
   @update(from, Frozen.of(status))
 }
@@ -43,6 +50,7 @@ test "the worker to catch up from is the furthest of those that seem to be up" {
   peers.tell(4, 1, open_round: 20)
   peers.beat_times(6)
   for id, open_round in [3, 5, 9, 7] { peers.tell(id, 1, open_round) }
-  expect peers.furthest_past(3, status => status.open_round) == 2
-  expect peers.furthest_past(9, status => status.open_round) is none
+  expect peers.furthest_past(0, 3, status => status.open_round) == 2
+  expect peers.furthest_past(0, 9, status => status.open_round) is none
+  expect peers.furthest_past(1, 3, status => status.open_round) is none
 }

@@ -9,38 +9,48 @@
 //
 // Any worker can be the keeper, and so can several at once. They need no election, since all of
 // them can only record the same rounds (see undisturbed.stet).
-part exchanges, hosting
+//
+// With a fit, the workers go through each trial in that way, and then the real run. The keeper
+// opens each new stage. A worker leaves its own as soon as it hears of a later one.
+part exchanges, hosting, stages
 
 import ./experiment { CopyId, Experiment, Rung }
+import ./fit { Fit }
 import ./ledger { Ledger, Round }
-import ./messages { Message, Status }
+import ./messages { Message, Opening, Status }
 import ./peers { Peers }
 import ./placement { JobTime, Placement, WorkerId, rebalanced }
 import ./replica { Offer, Outcome, Replica }
+import ./stage { Stage }
 
 pub type WorkerCount = Int where 1 <= it <= 1_000_000
 pub type RoundCount = Int where it >= 1
 
 // What every worker knows from the start.
-pub data Plan { experiment: Experiment, rounds: RoundCount, workers: WorkerCount }
+pub data Plan { experiment: Experiment, rounds: RoundCount, workers: WorkerCount, fit: Fit? = none }
 
 // One round's sweeps of one copy. A worker does one job at a time.
-pub data Job { id: CopyId, round: Size }
+pub data Job { stage: Size, id: CopyId, round: Size }
+
+// Trials are numbered from 1.
+pub data Trial { number: Size, copies: Size, rounds: Size }
 
 pub type Event =
   | heartbeat(JobTime)  // with the machine's present speed
   | finished(Job)
-  | received(from: WorkerId, Message)
+  | received(from: WorkerId, Frozen<Opening>, Message)
 
 pub type Action =
-  | send(WorkerId, Message)
+  | send(WorkerId, Frozen<Opening>, Message)
   | begin(Job)
   | log(Placement)  // one that this worker has made, for people to read
+  | ended(Trial)    // It has recorded the trial's last round.
 
 pub type Worker {
   id: WorkerId,
   pub readonly plan: Plan,
-  pub readonly ledger: Ledger,
+  opening: Frozen<Opening>,     // of the stage that it's in
+  pub readonly ledger: Ledger,  // of that stage
   peers: Peers,
   placement: Placement,
   hosted: List<CopyId> = [],
@@ -52,25 +62,32 @@ pub type Worker {
   is_busy: Bool = false,
   actions: List<Action> = [],
 }
-  claim @ledger.experiment == @plan.experiment
+  claim @opening.stage.given == @plan.experiment and @opening.stage.fit == @plan.fit
+  claim @ledger.experiment == @opening.stage.experiment()
   claim @peers.own_id == @id and @peers.count() == @plan.workers
 
 pub fn Worker.new(id: WorkerId, plan: Plan) -> Worker {
   claim result.plan == plan
 
+  stage = Stage.first(plan.experiment, plan.fit)
+  experiment = stage.experiment()
+  placement = Placement.first(experiment.copies, plan.workers)
   var worker = Worker {
     id,
     plan,
-    ledger: Ledger.new(plan.experiment),
+    opening: Frozen.of(Opening { stage, placement }),
+    ledger: Ledger.new(experiment),
     peers: Peers.new(id, plan.workers),
-    placement: Placement.first(plan.experiment.copies, plan.workers),
+    placement,
   }
 
   worker.take_up_copies()
   worker
 }
 
-pub fn Worker.is_done(self) -> Bool { @ledger.open_round() == @plan.rounds }
+pub fn Worker.is_done(self) -> Bool {
+  not @stage().is_trial() and @ledger.open_round() == @plan.rounds
+}
 
 pub fn Worker.handle(edit self, event: Event) -> List<Action> {
   claim @plan == old @plan
@@ -79,7 +96,7 @@ pub fn Worker.handle(edit self, event: Event) -> List<Action> {
   claim every id in 0..@plan.workers {
     @peers.silence(id) == match event {
       :heartbeat(_) => (old @peers).silence(id) + 1
-      :received(from, _) if from == id => 0
+      :received(from, _, _) if from == id => 0
       else => (old @peers).silence(id)
     }
   }
@@ -91,7 +108,7 @@ pub fn Worker.handle(edit self, event: Event) -> List<Action> {
 
   claim every id in 0..@plan.workers {
     @peers.told_time(id) == match event {
-      :received(from, :status(status)) if from == id => some(status.job_time)
+      :received(from, _, :status(status)) if from == id => some(status.job_time)
       else => (old @peers).told_time(id)
     }
   }
@@ -100,7 +117,7 @@ pub fn Worker.handle(edit self, event: Event) -> List<Action> {
   claim match event {
     :heartbeat(_) if @peers.keeper() == @id and @peers.knows_speeds() =>
       @peers.is_fair(@placement.hosts) and @placement.hosts.size == (old @placement).hosts.size
-    :received(_, :status(status)) if status.placement.supersedes(old @placement) =>
+    :received(_, _, :status(status)) if status.placement.supersedes(old @placement) =>
       @placement == status.placement
     else => @placement == old @placement
   }
@@ -108,9 +125,10 @@ pub fn Worker.handle(edit self, event: Event) -> List<Action> {
   match event {
     :heartbeat(job_time) => @beat(job_time)
     :finished(job) => @finish(job)
-    :received(from, message) => @receive(from, message)
+    :received(from, opening, message) => @receive(from, opening, message)
   }
 
+  if @has_ended_trial() { @open_next_stage() }
   if not @is_busy and @next_job() is some(job) {
     @is_busy = true
     @actions.push(:begin(job))
@@ -119,21 +137,25 @@ pub fn Worker.handle(edit self, event: Event) -> List<Action> {
   replace(edit @actions, [])
 }
 
-fn Worker.receive(edit self, from: WorkerId, message: Message) {
+fn Worker.receive(edit self, from: WorkerId, opening: Frozen<Opening>, message: Message) {
   @peers.hear(from)
+  if message is :status(status) { @peers.update(from, status) }
+
+  // A message from an earlier stage only tells that its sender is up, and how fast it is.
+  if opening.stage.number < @stage().number { return }
+  if opening.stage.number > @stage().number { @join(opening) }
+
   match message {
     :offer(offer) => @consider(offer)
     :outcome(outcome) => @collect(outcome)
     :rounds(rounds) => @record(rounds)
-    :status(status) => {
-      @peers.update(from, status)
-      @adopt(status.placement)
-    }
+    :status(status) => @adopt(status.placement)
     :want_rounds(first) => if first < @ledger.open_round() {
       @send(from, :rounds(copy @ledger.rounds[first..]))
     }
     :grid(replica) => @keep(replica)
     :want_grid(id) => if @replicas.has(id) { @send_grid(from, id) }
+    :opened => {}
   }
 }
 
@@ -141,14 +163,21 @@ fn Worker.beat(edit self, job_time: JobTime) {
   @peers.beat()
   if @peers.keeper() == @id { @rebalance() }
 
+  stage = @stage().number
   open_round = @ledger.open_round()
-  grid_rounds = List.filled_by(@plan.experiment.copies, id => @replicas.get(id)?.round else 0)
-  status =
-    Message.status(Frozen.of(Status { open_round, job_time, placement: @placement, grid_rounds }))
+  grid_rounds = List.filled_by(@ledger.experiment.copies, id => @replicas.get(id)?.round else 0)
+  status = Message.status(Frozen.of(Status {
+    stage,
+    open_round,
+    job_time,
+    placement: @placement,
+    grid_rounds,
+  }))
+
   @send(@id, status)
   @broadcast(status)
 
-  if @peers.furthest_past(open_round, peer => peer.open_round) is some(ahead) {
+  if @peers.furthest_past(stage, open_round, peer => peer.open_round) is some(ahead) {
     @send(ahead, :want_rounds(open_round))
   }
 
@@ -161,13 +190,15 @@ fn Worker.beat(edit self, job_time: JobTime) {
 }
 
 // A worker talks to itself by messages too, so a partner on the same worker is no special case.
-fn Worker.send(edit self, to: WorkerId, take message: Message) { @actions.push(:send(to, message)) }
+fn Worker.send(edit self, to: WorkerId, take message: Message) {
+  @actions.push(:send(to, @opening, message))
+}
 
 fn Worker.broadcast(edit self, message: Message) {
   // A worker that was left out would take this one for down.
   claim every other in 0..@plan.workers {
     if other != @id {
-      @actions.any(action => action is :send(to, _) and to == other)
+      @actions.any(action => action is :send(to, _, _) and to == other)
     }
   }
 

@@ -16,9 +16,9 @@ fn Bench.step(edit self, index: Size) {
   (id, event) = @pending.remove(index)
   for action in @workers[id].handle(event) {
     match action {
-      :send(to, message) => @pending.push((to, :received(id, message)))
+      :send(to, opening, message) => @pending.push((to, :received(id, opening, message)))
       :begin(job) => @pending.push((id, :finished(job)))
-      :log(_) => {}
+      :log(_) | :ended(_) => {}
     }
   }
 }
@@ -44,7 +44,7 @@ test "workers record the textbook run, in whatever order things happen" (
 
 test "a copy sweeps on after its swap, but half an exchange completes no round" {
   var bench = Bench.new(Plan { experiment: small_experiment(copies: 2), rounds: 3, workers: 2 })
-  bench.run((id, event) => id == 1 and event is :received(_, :offer(_)))
+  bench.run((id, event) => id == 1 and event is :received(_, _, :offer(_)))
 
   expect bench.workers[0].replica(0).round == 1 and bench.workers[0].replica(0).has_swept()
   expect bench.workers[1].replica(1).round == 0
@@ -53,7 +53,7 @@ test "a copy sweeps on after its swap, but half an exchange completes no round" 
 
 test "the keeper is ready for the next round before it hears from itself" {
   var bench = Bench.new(Plan { experiment: small_experiment(copies: 2), rounds: 3, workers: 2 })
-  bench.run((id, event) => id == 0 and event is :received(_, :rounds(_)))
+  bench.run((id, event) => id == 0 and event is :received(_, _, :rounds(_)))
   expect bench.workers.all(worker => worker.is_done())
 }
 
@@ -72,7 +72,7 @@ test "an exchange is finished whichever message it loses" {
     if not bench.pending.is_empty() { bench.step(0) }
   }
 
-  if bench.pending.find_where(((_, event)) => event is :received(_, _)) is some(lost) {
+  if bench.pending.find_where(((_, event)) => event is :received(_, _, _)) is some(lost) {
     bench.pending.remove(lost)
   }
 
@@ -85,7 +85,7 @@ test "an exchange is settled once, whichever message comes again and however lat
   var bench = Bench.new(Plan { experiment, rounds: 3, workers: 3 })
   for _ in 0..each(0..40) { bench.step(0) }
 
-  repeated = bench.pending.filter(((_, event)) => event is :received(_, _))
+  repeated = bench.pending.filter(((_, event)) => event is :received(_, _, _))
   for _ in 0..each(1, 5, 20) {
     if not bench.pending.is_empty() { bench.step(0) }
   }
@@ -101,7 +101,9 @@ test "a grid from two rounds ahead waits, so that the worker can still finish al
   ahead.beat(1)
 
   var fresh = Bench.new(Plan { experiment, rounds: 2, workers: 1 })
-  fresh.pending.push((0, :received(0, :grid(Frozen.of(ahead.workers[0].replica(1))))))
+  fresh.pending.push(
+    (0, :received(0, ahead.workers[0].opening, :grid(Frozen.of(ahead.workers[0].replica(1)))))
+  )
   fresh.beat(2)
   expect entries_of(fresh.workers[0].ledger) == plain_run(experiment, 2)
 }
@@ -120,10 +122,10 @@ test "every worker takes up just the copies that the keeper gave it" {
 
 test "each copy is backed up on the next worker every 32 rounds" {
   var bench = Bench.new(Plan { experiment: small_experiment(copies: 3), rounds: 70, workers: 3 })
-  bench.run((_, event) => event is :received(_, :grid(_)))
+  bench.run((_, event) => event is :received(_, _, :grid(_)))
 
   backups = bench.pending.map(((to, event)) => {
-    :received(_, :grid(replica)) = event else panic("only grids were held")
+    :received(_, _, :grid(replica)) = event else panic("only grids were held")
     (Int(replica.round), Int(replica.id), Int(to))
   })
 
@@ -140,7 +142,7 @@ test "no grid that reaches a worker is wasted, whatever it overtook on the way" 
     for id, job_time in job_times { bench.pending.push((id, :heartbeat(job_time))) }
     while not bench.pending.is_empty() {
       index = rng.below(bench.pending.size)
-      if bench.pending[index] is (to, :received(_, :grid(grid))) { delivered.push((to, grid)) }
+      if bench.pending[index] is (to, :received(_, _, :grid(grid))) { delivered.push((to, grid)) }
       bench.step(index)
 
       // Once it has recorded the rounds before a grid, it has that grid or a later one.
@@ -167,7 +169,7 @@ test "a worker records every round that it's told of, in any order and however o
     first = rng.below(rounds.size)
     news = rounds[first..].first_items(rng.between(1, 3))
     for round in news { told.add(round.number) }
-    _ = listener.handle(:received(0, :rounds(copy news)))
+    _ = listener.handle(:received(0, bench.workers[0].opening, :rounds(copy news)))
 
     first_gap = rounds.find_where(round => not told.has(round.number)) else rounds.size
     expect listener.ledger.rounds == rounds[..first_gap]
@@ -186,7 +188,7 @@ test "a host that's behind asks for the grid at each heartbeat, until one comes"
   // Its first requests are lost. Its job never ends, so it can't catch up by replaying.
   for _ in 0..2 {
     for id in 0..2 { bench.pending.push((id, :heartbeat(1))) }
-    bench.run((_, event) => event is :finished(_) | :received(_, :want_grid(_)))
+    bench.run((_, event) => event is :finished(_) | :received(_, _, :want_grid(_)))
     bench.pending.clear()
   }
 

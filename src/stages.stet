@@ -1,0 +1,44 @@
+// How a worker goes from one stage to the next.
+part of worker
+
+pub fn Worker.stage(self) -> read Stage { @opening.stage }
+
+fn Worker.rounds(self) -> RoundCount {
+  if @stage().task is :trial(fit, _) { fit.trial_rounds } else { @plan.rounds }
+}
+
+fn Worker.has_ended_trial(self) -> Bool {
+  @stage().is_trial() and @ledger.open_round() == @rounds()
+}
+
+// The keeper waits until it knows the speeds, so that no stage opens with copies on a worker that's
+// down or slow. A trial may be over before the next heartbeat could move them.
+fn Worker.open_next_stage(edit self) {
+  if @peers.keeper() != @id { return }
+  candidates = @peers.candidates() else return
+
+  stage = @stage().next(@ledger)
+  dealt = Placement.first(stage.experiment().copies, @plan.workers)
+  placement = Placement { ..dealt, hosts: rebalanced(dealt.hosts, candidates) }
+  @actions.push(:log(placement))
+  @join(Frozen.of(Opening { stage, placement }))
+  @broadcast(:opened)
+}
+
+// Only what it knows of its peers carries over. A job in hand runs to its end, and is wasted.
+fn Worker.join(edit self, opening: Frozen<Opening>) {
+  require opening.stage.given == @plan.experiment and opening.stage.fit == @plan.fit
+
+  self = Worker {
+    id: @id,
+    plan: @plan,
+    opening,
+    ledger: Ledger.new(opening.stage.experiment()),
+    peers: @peers,
+    placement: opening.placement,
+    is_busy: @is_busy,
+    actions: @actions,
+  }
+
+  @take_up_copies()
+}
