@@ -1,4 +1,5 @@
 import ./cluster { LogEntry, Scenario }
+import ./fit { Fit }
 import ./network { Traffic }
 import ./samples { small_experiment }
 import ./worker { Plan }
@@ -19,5 +20,18 @@ test "the account gives each figure of the run" {
     "Jobs by worker: 9 8 (5 done again)",
     "Messages: 70 sent, 20 lost, 6 duplicated",
     "Grids sent: 3, as backups or to new hosts",
+  ]
+}
+
+test "the account tells when each trial ends, and its totals include the trials" {
+  fit = Fit { goal: 100, trial_rounds: 50, max_copies: 3 }
+  plan = Plan { experiment: small_experiment(copies: 2), rounds: 10, workers: 1, fit }
+  expect account(cluster.run(plan, Scenario {})).lines()[..6] == [
+    "    0.100 ms  worker 0 ends trial 1, with 2 copies",
+    "    0.100 ms  worker 0 places the copies on workers 0 0 0",
+    "    0.250 ms  worker 0 ends trial 2, with 3 copies",
+    "    0.250 ms  worker 0 places the copies on workers 0 0 0",
+    "Finished in 0.280 ms of simulated time",
+    "Jobs by worker: 280 (0 done again)",
   ]
 }

@@ -1,5 +1,5 @@
 import random
-import ./model { entries_of, plain_run }
+import ./model { entries_of, plain_fit, plain_run }
 import ./samples { small_experiment }
 
 // Workers whose jobs and messages wait in one list, so that a test chooses what happens next.
@@ -212,4 +212,25 @@ test "offers are forgotten once their round is complete" {
   var bench = Bench.new(Plan { experiment: small_experiment(), rounds: 10, workers: 2 })
   bench.beat(1)
   expect bench.workers.all(worker => worker.is_done() and worker.offers.is_empty())
+}
+
+test "no message of one stage is lost to another, or taken for one of another's" (seed: u64) {
+  fit = Fit { goal: 100, trial_rounds: 3, max_copies: 7 }
+  plan = Plan { experiment: small_experiment(seed, 3), rounds: 4, workers: 3, fit }
+
+  // Things happen in any order, and there's no second heartbeat to repeat anything.
+  var rng = random.new(seed), bench = Bench.new(plan), delivered = List<(WorkerId, Event)>()
+  while not bench.pending.is_empty() {
+    index = rng.below(bench.pending.size)
+    if bench.pending[index].1 is :received(_, _, _) { delivered.push(bench.pending[index]) }
+    bench.step(index)
+
+    // Any message may come again, even several stages later.
+    if rng.chance(0.1) and rng.choice(delivered) is some(again) { bench.pending.push(again) }
+  }
+
+  expected = plain_run(plan.experiment.on(plain_fit(plan.experiment, fit).fitted.ladder), 4)
+  for worker in bench.workers {
+    expect worker.is_done() and entries_of(worker.ledger) == expected
+  }
 }
