@@ -54,8 +54,38 @@ named, after any line about settling:
 `--temperatures 1.8,2.269,3` gives the ladder, with a copy for each temperature. It takes two or
 more, strictly rising, and can't go with `--copies`, `--coldest` or `--hottest`.
 
+`--fit P` adds rungs by trials before the real run, until all neighbors swap P% of the time:
+
+    $ tmp/tempering --side 12 --copies 3 --coldest 1.5 --hottest 3.5 --sweeps 3 --rounds 120 \
+        --warmup 30 --fit 25
+    8 copies of a 12 x 12 grid, 120 rounds of 3 sweeps, seed 1, ordered start
+    Fitted in 4 trials: --temperatures 1.500,1.895,2.093,2.291,2.442,2.593,2.895,3.500
+
+    Measurements per spin, after 30 rounds of warm-up
+    rung  temperature   energy  magnetization  heat capacity  susceptibility  swaps up
+       0       1.5000  -1.9534         0.9870         0.2171          0.0283       24%
+       1       1.8950  -1.8185         0.9435         0.4038          0.1123       51%
+    ...
+
+**Trials are noisy, so the real run may swap less than P,** as rung 0 does here. More
+`--trial-rounds` make that less likely. To skip the trials next time, give that `--temperatures` in
+place of the fit and the first ladder.
+
+1. The first trial has the given ladder, rounded to the nearest thousandth, with repeats dropped.
+2. A trial is an ordinary run of `--trial-rounds` rounds, 200 by default. Its warm-up is a tenth,
+   rounded down, whatever `--warmup` says.
+3. Two neighbors are weak if the colder's "swaps up", unrounded, is below P. Each weak pair gains a
+   rung midway, rounded down to a thousandth, unless they're only 0.001 apart.
+4. No rung is added beyond `--max-copies`, 100 by default. If room is short, the lowest rates go
+   first, and the colder on a tie. A ladder that starts longer is kept whole.
+5. Once a trial adds nothing, the real run starts afresh on its ladder. If that trial had a weak
+   pair, the line begins `Fit fell short in`, and the exit code is still 0.
+
+Trials are in no table or CSV, and `--csv` has neither that line nor the warning. The account tells
+when each trial first ends, and its totals include the trials.
+
 ## How it works
-Every worker follows the same rules, which are in src/worker.stet and its two parts.
+Every worker follows the same rules, which are in src/worker.stet and its three parts.
 
 1. A copy sweeps its grid, and offers its energy to the worker that hosts its partner.
 2. Each partner decides the swap for itself, and goes on to sweep at its new temperature.
@@ -64,6 +94,8 @@ Every worker follows the same rules, which are in src/worker.stet and its two pa
 4. At each heartbeat, the keeper moves copies off workers that are silent or slow. If no round has
    been completed since the last one, workers repeat what they've said in the open round.
 5. A new host asks for the latest grid that anyone has, and replays the recorded rounds from there.
+6. When a trial has ended, the keeper works out the next ladder and places its copies by speed. Every
+   message says which trial or run it belongs to, so a worker that's behind or restarted joins at once.
 
 Every random draw comes from the seed, the round and the rung. So work that's done twice, by two
 hosts or two keepers, comes out the same, and no election is needed.

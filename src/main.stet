@@ -18,7 +18,7 @@ fn main() -> u8 {
   claim if result == 0 {
     any cli.read<Options> returned given {
       cluster.run(given.plan(), given.scenario()) returns done
-        and io.printed() == output.bytes(given, done.ledger)
+        and io.printed() == output.bytes(given, done.stage.fitted(), done.ledger)
     }
   }
 
@@ -31,7 +31,7 @@ fn main() -> u8 {
     return io.report(1, "tempering: every worker crashed for good before the last round")
   }
 
-  output.print(options, run.ledger) catch e {
+  output.print(options, run.stage.fitted(), run.ledger) catch e {
     return io.report(3, "tempering: the results are incomplete: {e}")
   }
 

@@ -2,6 +2,7 @@
 import cli
 import ./cluster { Scenario }
 import ./experiment { Experiment, Spacing, Start, SweepCount }
+import ./fit { Fit, Goal, TrialRounds }
 import ./grid { Side }
 import ./incidents { Outage, SpeedChange }
 import ./ladder { CopyCount, Ladder, Temperature }
@@ -15,28 +16,33 @@ const usual_hottest: Temperature = 3.0
 // Runs copies of a magnetic grid at a ladder of temperatures, on simulated workers.
 // The results go to standard output, and an account of the workers to standard error.
 pub data Options {
-  seed: u64 = 1,              // decides every spin and every swap
-  side: Side = 16,            // the grid is N by N spins
-  start: Start = :ordered,    // all spins up, or each one at random
-  copies: CopyCount?,         // how many copies, and so how many temperatures, or else 8
-  coldest: Temperature?,      // the bottom of the ladder, or else 1.8
-  hottest: Temperature?,      // the top of the ladder, or else 3
-  temperatures: Ladder?,      // the whole ladder, rising, in place of the three above
+  seed: u64 = 1,  // decides every spin and every swap
+  side: Side = 16,  // the grid is N by N spins
+  start: Start = :ordered,  // all spins up, or each one at random
+  copies: CopyCount?,  // how many copies, and so how many temperatures, or else 8
+  coldest: Temperature?,  // the bottom of the ladder, or else 1.8
+  hottest: Temperature?,  // the top of the ladder, or else 3
+  temperatures: Ladder?,  // the whole ladder, rising, in place of the three above
+  fit: Goal?,  // add rungs by trials, until neighbors swap this percentage of the time
+  trial_rounds: TrialRounds?,  // how many rounds each trial has, or else 200
+  max_copies: CopyCount?,  // the fit adds no rung beyond this many, or else 100
   rounds: RoundCount = 1000,  // how many rounds of sweeps and swaps
-  sweeps: SweepCount = 20,    // passes over a grid in each round
-  warmup: Size?,              // rounds to leave out of the averages, or else the first tenth
-  csv: Bool,                  // print every round as CSV, in place of the tables
-  workers: WorkerCount = 4,   // how many workers, which are numbered from 0
-  speed: List<SpeedChange>,   // a worker's spins per microsecond, in place of 10
-  crash: List<Outage>,        // these workers lose everything, and restart at the end, if any
-  latency: Latency = 100us,   // a message takes from one to two times this
-  loss: Percent = 0,          // the percentage of messages that are lost
-  duplicates: Percent = 0,    // the percentage that arrive twice
-  cut: List<Outage>,          // these workers are cut off from the rest
-  network_seed: u64 = 1,      // decides what happens to each message
+  sweeps: SweepCount = 20,  // passes over a grid in each round
+  warmup: Size?,  // rounds to leave out of the averages, or else the first tenth
+  csv: Bool,  // print every round as CSV, in place of the tables
+  workers: WorkerCount = 4,  // how many workers, which are numbered from 0
+  speed: List<SpeedChange>,  // a worker's spins per microsecond, in place of 10
+  crash: List<Outage>,  // these workers lose everything, and restart at the end, if any
+  latency: Latency = 100us,  // a message takes from one to two times this
+  loss: Percent = 0,  // the percentage of messages that are lost
+  duplicates: Percent = 0,  // the percentage that arrive twice
+  cut: List<Outage>,  // these workers are cut off from the rest
+  network_seed: u64 = 1,  // decides what happens to each message
 }
   where temperatures is none or (copies is none and coldest is none and hottest is none),
     "--temperatures can't go with --copies, --coldest or --hottest",
+    fit is not none or trial_rounds is none, "--trial-rounds needs --fit",
+    fit is not none or max_copies is none, "--max-copies needs --fit",
     (coldest else usual_coldest) < (hottest else usual_hottest),
     "--coldest has to be below --hottest",
     (warmup else 0) < rounds, "--warmup has to be less than --rounds",
@@ -49,6 +55,7 @@ pub Options is cli.Cli {
   coldest as "--coldest T",
   hottest as "--hottest T",
   temperatures as "--temperatures T,...",
+  fit as "--fit P",
   speed as "--speed W=N[@TIME]",
   crash as "--crash W,...@TIME[..END]",
   cut as "--cut W,...@TIME[..END]"
@@ -79,6 +86,11 @@ pub fn Options.plan(self) -> Plan {
       and hottest == (@hottest else 3)
   }
 
+  claim result.fit?.goal == @fit
+  claim if result.fit is some(fit) {
+    fit.trial_rounds == (@trial_rounds else 200) and fit.max_copies == (@max_copies else 100)
+  }
+
   (copies, spacing) = if @temperatures is some(ladder) {
     (ladder.temperatures.size, Spacing.listed(Frozen.of(ladder)))
   } else {
@@ -95,7 +107,11 @@ pub fn Options.plan(self) -> Plan {
     spacing,
   }
 
-  Plan { experiment, rounds: @rounds, workers: @workers }
+  fit = @fit.map(goal => {
+    Fit { goal, trial_rounds: @trial_rounds else 200, max_copies: @max_copies else 100 }
+  })
+
+  Plan { experiment, rounds: @rounds, workers: @workers, fit }
 }
 
 pub fn Options.scenario(self) -> Scenario {
@@ -130,10 +146,10 @@ pub spec fn is_same_study(a: Options, b: Options) -> Bool {
   }
 }
 
-// Those options stay out of the experiment, its length and its warm-up.
+// Those options stay out of the experiment, its fit, its length and its warm-up.
 pub proof fn workers_stay_out(a: Options, b: Options) {
   require is_same_study(a, b)
 
   claim a.plan().experiment == b.plan().experiment and a.plan().rounds == b.plan().rounds
-  claim a.warmup_rounds() == b.warmup_rounds()
+  claim a.plan().fit == b.plan().fit and a.warmup_rounds() == b.warmup_rounds()
 }

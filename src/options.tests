@@ -41,6 +41,12 @@ test "listed temperatures reach the plan, with a copy for each" {
     == [0.5, 2.269, 7.0]
 }
 
+test "a fit reaches the plan, with its defaults or without" {
+  expect parsed("--fit 25").plan().fit == Fit { goal: 25, trial_rounds: 200, max_copies: 100 }
+  expect parsed("--fit 100 --trial-rounds 2 --max-copies 3").plan().fit
+    == Fit { goal: 100, trial_rounds: 2, max_copies: 3 }
+}
+
 test "each fault reaches the scenario, including those that never end" {
   options = parsed(
     "--workers 6 --speed 5=20 --speed 1=3@2ms --crash 0,4@1ms..3ms --crash 2@4ms --cut 3@5ms "

@@ -4,20 +4,29 @@ import ./cluster
 import ./ledger { Ledger }
 import ./options { Options, is_same_study, workers_stay_out }
 import ./report
+import ./stage { Fitted }
 
-pub spec fn bytes(options: Options, record: Ledger) -> [u8] {
-  if options.csv { csv(record) } else { report.results(record, options.warmup_rounds()).bytes }
+pub spec fn bytes(options: Options, fitted: Fitted?, record: Ledger) -> [u8] {
+  if options.csv { return csv(record) }
+
+  report.heading(record).bytes
+    + report.fit_line(fitted).bytes
+    + report.tables(record, options.warmup_rounds()).bytes
 }
 
 spec fn csv(record: Ledger) -> [u8] {
   report.csv_heading.bytes + record.rounds.flat_map(round => report.csv_rows(round).bytes)
 }
 
-pub fn print(options: Options, record: Ledger) fails io.Error {
-  claim if succeeds { io.printed() == bytes(options, record) }
+pub fn print(options: Options, fitted: Fitted?, record: Ledger) fails io.Error {
+  claim if succeeds { io.printed() == bytes(options, fitted, record) }
 
   if options.csv { return print_csv(record) }
-  io.with_stdout(add => add(report.results(record, options.warmup_rounds())))
+  io.with_stdout(add => {
+    add(report.heading(record))
+    add(report.fit_line(fitted))
+    add(report.tables(record, options.warmup_rounds()))
+  })
 }
 
 // It goes out a round at a time, since the whole text may be large.
@@ -36,7 +45,7 @@ pub proof fn workers_change_nothing(a: Options, b: Options) {
 
   claim if cluster.run(a.plan(), a.scenario()) returns x
       and cluster.run(b.plan(), b.scenario()) returns y {
-    bytes(a, x.ledger) == bytes(b, y.ledger)
+    bytes(a, x.stage.fitted(), x.ledger) == bytes(b, y.stage.fitted(), y.ledger)
   }
 
   // The experiment and the warm-up are the same, and the experiment decides every recorded round.

@@ -1,25 +1,37 @@
-// The results as text. They're made from the ledger alone, so they say nothing about the workers.
+// The results as text. They're made from the ledger and the fit, so they say nothing about the
+// workers.
 import unicode
 import ./experiment { Rung }
 import ./journeys { journeys }
 import ./ledger { Ledger, Round }
 import ./measurements { SwapRate }
+import ./stage { Fitted }
 
 const journey_width = 48
 const bars: List<Text> = ["▁", "▂", "▃", "▄", "▅", "▆", "▇", "█"]
 
-pub fn results(ledger: Ledger, warmup: Int) -> Text {
+pub fn heading(ledger: Ledger) -> Text {
   experiment = ledger.experiment
-  heading = "{experiment.copies} copies of a {experiment.side} x {experiment.side} grid, "
+  "{experiment.copies} copies of a {experiment.side} x {experiment.side} grid, "
     + "{ledger.rounds.size.with_noun("round", "rounds")} of "
     + "{experiment.sweeps.with_noun("sweep", "sweeps")}, seed {experiment.seed}, "
     + "{experiment.start.name} start\n"
+}
 
+// One line, or nothing if there was no fit.
+pub fn fit_line(fitted: Fitted?) -> Text {
+  fit = fitted else return ""
+  verdict = if fit.fell_short { "Fit fell short" } else { "Fitted" }
+  "{verdict} in {fit.trials.with_noun("trial", "trials")}: --temperatures {fit.ladder}\n"
+}
+
+// Each has a blank line before it.
+pub fn tables(ledger: Ledger, warmup: Int) -> Text {
   measured = measurement_table(ledger, warmup)
     + settling_warning(ledger, warmup)
     + swap_warning(ledger, warmup)
 
-  [heading, measured, journey_table(ledger)].join("\n")
+  "\n{measured}\n{journey_table(ledger)}"
 }
 
 fn measurement_table(ledger: Ledger, warmup: Int) -> Text {

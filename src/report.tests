@@ -150,10 +150,10 @@ test "a rung is named just when the textbook run's halves disagree, or it rarely
   small = small_experiment(seed, copies, start)
   experiment = Experiment { ..small, side: 7, spacing: :geometric(1.637, 3.001) }
   rounds = warmup + measured
-  printed = results(recorded(experiment, rounds), warmup)
+  printed = tables(recorded(experiment, rounds), warmup)
 
   record = plain_run(experiment, rounds)
   remarks = plain_settling(experiment, record[warmup..]) + plain_rare_swaps(record, warmup)
   expected = remarks + ["", "Journeys, from ▁ (coldest) to █ (hottest)"]
-  expect printed.lines()[4 + copies..].first_items(expected.size).join("\n") == expected.join("\n")
+  expect printed.lines()[3 + copies..].first_items(expected.size).join("\n") == expected.join("\n")
 }

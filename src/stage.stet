@@ -24,6 +24,10 @@ pub fn Stage.first(given: Experiment, fit: Fit?) -> Stage {
 
 pub fn Stage.is_trial(self) -> Bool { @task is :trial(_, _) }
 
+pub fn Stage.fitted(self) -> Fitted? {
+  if @task is :real_run(fitted) { fitted } else { none }
+}
+
 pub fn Stage.experiment(self) -> Experiment {
   match @task {
     :trial(_, ladder) => @given.on(ladder)
