@@ -39,7 +39,7 @@ fn Worker.repeat(edit self, id: CopyId) {
   last_outcome = copy @replica(id).last_outcome
   if last_outcome is some(outcome) and outcome.round == @ledger.open_round() {
     @send_offer(outcome.offer())
-    @send(@peers.keeper(), :outcome(outcome))
+    @send(@peers.keeper(), :outcome(Frozen.of(outcome)))
   } else {
     @negotiate(id)
   }
@@ -64,7 +64,7 @@ fn Worker.settle_if_offered(edit self, id: CopyId) {
   if own.round != @ledger.open_round() { return }
   offer = @offers.get((own.round, own.partner())) else return
   outcome = @replica(id).settle(offer)
-  @send(@peers.keeper(), :outcome(outcome))
+  @send(@peers.keeper(), :outcome(Frozen.of(outcome)))
   @back_up_if_due(id)
 }
 

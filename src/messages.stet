@@ -20,7 +20,7 @@ pub data Status {
 
 pub type Message =
   | offer(Offer)                 // to the host of the partner copy
-  | outcome(Outcome)             // to the keeper
+  | outcome(Frozen<Outcome>)     // to the keeper
   | rounds(List<Frozen<Round>>)  // completed rounds, in order
   | status(Frozen<Status>)
   | want_rounds(first: Size)
