@@ -65,7 +65,20 @@ pub fn Fit.refined(self, tried: Ladder, rates: [SwapRate]) -> Ladder {
 
   // Midway between neighbors that are 0.001 apart is the colder itself, which takes no room.
   var next = copy tried
-  for rung in weak {
+  prove every rung in weak { rung < rates.size and rates[rung].is_below(@goal) }
+  prove every rung in 0..rates.size {
+    if rates[rung].is_below(@goal) { weak.has(rung) }
+  }
+
+  for at, rung in weak {
+    invariant every temperature in next.temperatures {
+      tried.temperatures.has(temperature) or any i in 0..at { temperature == tried.midway(weak[i]) }
+    }
+
+    invariant if next.temperatures.size < @max_copies {
+      every i in 0..at { next.temperatures.has(tried.midway(weak[i])) }
+    }
+
     if next.temperatures.size < @max_copies { next.add(tried.midway(rung)) }
   }
 

@@ -7,7 +7,7 @@ const fewest_rounds_to_check = 20
 const rare_percent = 10
 
 // Between a rung and the one above.
-pub data SwapRate { offered: Size, made: Size }
+pub data SwapRate { offered: Int, made: Int }
 
 // A rung that has made no offers, such as the hottest, is below nothing.
 pub fn SwapRate.is_below(self, percent: Int) -> Bool {

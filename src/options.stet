@@ -153,3 +153,13 @@ pub proof fn workers_stay_out(a: Options, b: Options) {
   claim a.plan().experiment == b.plan().experiment and a.plan().rounds == b.plan().rounds
   claim a.plan().fit == b.plan().fit and a.warmup_rounds() == b.warmup_rounds()
 }
+
+// Whether `again` is the command line `first`, with a listed ladder in place of its own and its
+// fit.
+pub spec fn is_given_back(first: Options, ladder: Ladder, again: Options) -> Bool {
+  again.temperatures == ladder
+    and again.fit is none
+    and (again.seed, again.side, again.start) == (first.seed, first.side, first.start)
+    and (again.rounds, again.sweeps) == (first.rounds, first.sweeps)
+    and (again.warmup, again.csv) == (first.warmup, first.csv)
+}

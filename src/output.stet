@@ -2,7 +2,7 @@
 import io
 import ./cluster
 import ./ledger { Ledger }
-import ./options { Options, is_same_study, workers_stay_out }
+import ./options { Options, is_given_back, is_same_study, workers_stay_out }
 import ./report
 import ./stage { Fitted }
 
@@ -48,6 +48,21 @@ pub proof fn workers_change_nothing(a: Options, b: Options) {
     bytes(a, x.stage.fitted(), x.ledger) == bytes(b, y.stage.fitted(), y.ledger)
   }
 
-  // The experiment and the warm-up are the same, and the experiment decides every recorded round.
+  // The experiment, the fit and the warm-up are the same. The first two decide the real run's
+  // ladder, and then every recorded round.
   workers_stay_out(a, b)
+  if cluster.run(a.plan(), a.scenario()) returns x
+      and cluster.run(b.plan(), b.scenario()) returns y {
+    stage.real_runs_agree(x.stage, y.stage)
+  }
+}
+
+// A fitted ladder that's given back prints the same bytes, apart from the line about the fit.
+pub proof fn fit_can_be_given_back(first: Options, again: Options) {
+  claim if cluster.run(first.plan(), first.scenario()) returns x
+      and cluster.run(again.plan(), again.scenario()) returns y
+      and x.stage.fitted() is some(fitted)
+      and is_given_back(first, fitted.ladder, again) {
+    bytes(again, y.stage.fitted(), y.ledger) == bytes(first, none, x.ledger)
+  }
 }

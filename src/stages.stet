@@ -14,6 +14,15 @@ fn Worker.has_ended_trial(self) -> Bool {
 // The keeper waits until it knows the speeds, so that no stage opens with copies on a worker that's
 // down or slow. A trial may be over before the next heartbeat could move them.
 fn Worker.open_next_stage(edit self) {
+  claim @id == old @id and @plan == old @plan and identical(@peers, old @peers)
+  claim if @peers.keeper() == @id and @peers.knows_speeds() {
+    @opening.stage.number > (old @opening).stage.number
+      and @peers.is_fair(@placement.hosts)
+      and @placement.hosts.size == @ledger.experiment.copies
+  } else {
+    @opening.stage.number == (old @opening).stage.number and @placement == old @placement
+  }
+
   if @peers.keeper() != @id { return }
   candidates = @peers.candidates() else return
 

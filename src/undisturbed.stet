@@ -24,8 +24,12 @@ pub spec fn grid_before(experiment: Experiment, round: Size, rung: Rung) -> Grid
 pub spec fn grid_after(experiment: Experiment, round: Size, rung: Rung) -> Grid {
   decreases (round, 1)
 
+  // Past the top of the ladder there's no temperature, and no copy.
+  before = grid_before(experiment, round, rung)
+  if rung >= experiment.copies { return before }
+
   seed = experiment.seed_for(:sweeps, round, rung)
-  grid_before(experiment, round, rung).swept(experiment.temperature(rung), experiment.sweeps, seed)
+  before.swept(experiment.temperature(rung), experiment.sweeps, seed)
 }
 
 pub spec fn reading(experiment: Experiment, round: Size, rung: Rung) -> Reading {
@@ -36,6 +40,8 @@ pub spec fn reading(experiment: Experiment, round: Size, rung: Rung) -> Reading 
 
 pub spec fn next_rung(experiment: Experiment, round: Size, rung: Rung) -> Rung {
   decreases (round, 3)
+
+  if rung >= experiment.copies { return rung }
 
   own = reading(experiment, round, rung)
   other = reading(experiment, round, swap.partner(experiment, round, rung))

@@ -113,13 +113,30 @@ pub fn Worker.handle(edit self, event: Event) -> List<Action> {
     }
   }
 
-  // A keeper places the copies at each heartbeat. Anyone else only takes a placement as it's told.
-  claim match event {
-    :heartbeat(_) if @peers.keeper() == @id and @peers.knows_speeds() =>
-      @peers.is_fair(@placement.hosts) and @placement.hosts.size == (old @placement).hosts.size
-    :received(_, _, :status(status)) if status.placement.supersedes(old @placement) =>
-      @placement == status.placement
-    else => @placement == old @placement
+  // It never goes back a stage, and joins any later one that it hears of.
+  spec known = match event {
+    :received(_, told, _) if told.stage.number > (old @opening).stage.number =>
+      (told.stage.number, told.placement)
+    else => ((old @opening).stage.number, old @placement)
+  }
+
+  claim @opening.stage.number >= known.0
+
+  // A keeper places the copies when it opens a stage, and at each heartbeat. Anyone else only takes
+  // a placement as it's told.
+  claim if @opening.stage.number > known.0 {
+    @peers.keeper() == @id
+      and @peers.is_fair(@placement.hosts)
+      and @placement.hosts.size == @ledger.experiment.copies
+  } else {
+    match event {
+      :heartbeat(_) if @peers.keeper() == @id and @peers.knows_speeds() =>
+        @peers.is_fair(@placement.hosts) and @placement.hosts.size == known.1.hosts.size
+      :received(_, told, :status(status))
+        if told.stage.number == known.0 and status.placement.supersedes(known.1) =>
+          @placement == status.placement
+      else => @placement == known.1
+    }
   }
 
   match event {
