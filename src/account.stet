@@ -10,12 +10,10 @@ pub fn account(run: Run) -> Text {
   })
 
   traffic = run.traffic
-  needed = run.ledger.rounds.size * run.ledger.experiment.copies
-    + run.log.sum(entry => if entry.news is :ended(trial) {
-      trial.rounds * trial.copies
-    } else {
-      0
-    })
+  var needed = run.ledger.rounds.size * run.ledger.experiment.copies
+  for entry in run.log {
+    if entry.news is :ended(trial) { needed += trial.rounds * trial.copies }
+  }
 
   lines.push("Finished in {time_text(run.time)} of simulated time")
   lines.push("Jobs by worker: {spaced(run.jobs)} ({run.jobs.sum() - needed} done again)")

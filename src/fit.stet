@@ -62,13 +62,11 @@ pub fn Fit.refined(self, tried: Ladder, rates: [SwapRate]) -> Ladder {
 
   // The sort is stable, so the colder goes first on a tie.
   weak.sort_with((a, b) => rates[a].is_lower_than(rates[b]))
-
-  // Midway between neighbors that are 0.001 apart is the colder itself, which takes no room.
-  var next = copy tried
-  prove every rung in weak { rung < rates.size and rates[rung].is_below(@goal) }
   prove every rung in 0..rates.size {
     if rates[rung].is_below(@goal) { weak.has(rung) }
   }
+
+  var next = copy tried
 
   for at, rung in weak {
     invariant every temperature in next.temperatures {
@@ -79,6 +77,7 @@ pub fn Fit.refined(self, tried: Ladder, rates: [SwapRate]) -> Ladder {
       every i in 0..at { next.temperatures.has(tried.midway(weak[i])) }
     }
 
+    // Midway between neighbors that are 0.001 apart is the colder itself, which takes no room.
     if next.temperatures.size < @max_copies { next.add(tried.midway(rung)) }
   }
 

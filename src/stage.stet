@@ -96,7 +96,7 @@ spec fn undisturbed_task(given: Experiment, fit: Fit?, number: Size) -> Task? {
 
   some(:trial(wanted, tried)) = undisturbed_task(given, fit, number - 1) else return none
 
-  // No ledger is any longer, so such a trial never ends.
+  // A trial with more rounds than a ledger can hold never ends.
   rounds = try Size.of(wanted.trial_rounds)
   task_after(wanted, tried, number, undisturbed_rates(given.on(tried), rounds))
 }
@@ -115,6 +115,7 @@ spec fn undisturbed_rate(experiment: Experiment, rounds: Size, rung: Rung) -> Sw
   }
 }
 
+// Counting over a ledger's rounds is counting over the same rounds of the undisturbed run.
 proof fn counts_agree(record: Ledger, first: Size, rung: Rung) {
   require first <= record.rounds.size and rung < record.experiment.copies
   decreases record.rounds.size - first

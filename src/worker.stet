@@ -12,7 +12,7 @@
 //
 // With a fit, the workers go through each trial in that way, and then the real run. The keeper
 // opens each new stage. A worker leaves its own as soon as it hears of a later one.
-part exchanges, hosting, stages
+part exchanges, hosting, openings
 
 import ./experiment { CopyId, Experiment, Rung }
 import ./fit { Fit }
