@@ -20,8 +20,8 @@
 
 ## Other rules
 - The magnet is the square Ising model with wrapped edges, a coupling of 1 and no field.
-- Temperatures are spaced by a constant factor, unless `--temperatures` lists them or they're fitted.
-  The two ends, and every listed temperature, have at most three decimal places.
+- Temperatures are spaced by a constant factor, unless `--temperatures` lists them or they're
+  fitted. The two ends, and every listed temperature, have at most three decimal places.
 - Rounds, rungs, copies and workers are numbered from 0. A copy starts on the rung of its number.
   Trials are numbered from 1.
 - The start only chooses the first grids. Sweeps and swaps make the same draws with either. The

@@ -54,7 +54,8 @@ named, after any line about settling:
 `--temperatures 1.8,2.269,3` gives the ladder, with a copy for each temperature. It takes two or
 more, strictly rising, and can't go with `--copies`, `--coldest` or `--hottest`.
 
-`--fit P` adds rungs by trials before the real run, until all neighbors swap P% of the time:
+`--fit P` adds rungs by trials before the real run, until all neighbors swap at least P% of the
+time:
 
     $ tmp/tempering --side 12 --copies 3 --coldest 1.5 --hottest 3.5 --sweeps 3 --rounds 120 \
         --warmup 30 --fit 25
@@ -94,8 +95,9 @@ Every worker follows the same rules, which are in src/worker.stet and its three 
 4. At each heartbeat, the keeper moves copies off workers that are silent or slow. If no round has
    been completed since the last one, workers repeat what they've said in the open round.
 5. A new host asks for the latest grid that anyone has, and replays the recorded rounds from there.
-6. When a trial has ended, the keeper works out the next ladder and places its copies by speed. Every
-   message says which trial or run it belongs to, so a worker that's behind or restarted joins at once.
+6. When a trial has ended, the keeper works out the next ladder and places its copies by speed.
+   Every message says which trial or run it belongs to, so a worker that's behind or restarted joins
+   at once.
 
 Every random draw comes from the seed, the round and the rung. So work that's done twice, by two
 hosts or two keepers, comes out the same, and no election is needed.
@@ -104,45 +106,63 @@ hosts or two keepers, comes out the same, and no election is needed.
 These hold for every experiment, whatever the workers and the network do. They start from the
 options once those have been read, and say nothing of a run that panics or never ends.
 
-- **The ladder.** In every completed round of the record, each temperature belongs to exactly one
+- **The ladder.** In every completed round, a trial's too, each temperature belongs to exactly one
   copy.
 - **Swaps.** Given each other's energies, two partners either trade rungs or both stay. No recorded
   swap is one-sided, and the next round finds each copy on the rung that it moved to. Any two
   neighboring rungs are partners every other round, and they always swap unless the hotter copy has
   the higher energy.
 - **The same results.** Two commands that differ only in `--workers`, `--speed`, `--crash`, `--cut`,
-  `--latency`, `--loss`, `--duplicates` and `--network-seed` print the same bytes to standard output,
-  if both exit with 0. What's printed depends on the record, the warm-up and `--csv` alone. That it's
-  the right text for that record is only tested.
+  `--latency`, `--loss`, `--duplicates` and `--network-seed` print the same bytes to standard
+  output, if both exit with 0. That goes for fitted runs too. What's printed depends on the record,
+  the fit's outcome, the warm-up and `--csv` alone. That it's the right text for those is only
+  tested.
+- **The fit.** A listed or fitted ladder rises strictly. A fitted one keeps all of the first trial's
+  temperatures, and has no more than `--max-copies` unless it started longer. Given a trial's swap
+  rates, new rungs are only chosen midway between weak neighbors, and none is left out unless the
+  ladder is full. The rest of the fit is only tested: rounding the first ladder, measuring the
+  rates, the arithmetic of "midway" and "weak", who goes first when room is short, going on from
+  trial to trial, and whether it fell short.
+- **Giving a fit back.** The fitted ladder as `--temperatures`, with no `--fit`, prints the same
+  bytes apart from the line about the fit, if both runs exit with 0. That the ladder reads back from
+  that line is only tested.
 - **The start.** With an ordered start, every copy begins with all spins up.
 - **The check for settling** is made just when at least 20 rounds follow the warm-up. It picks the
   rungs whose two halves disagree, in rising order. Working out a half's susceptibility, the limit
   of three times plus 0.1, and printing the line are only tested.
-- **Options.** The simulation is given the experiment and the faults of the options, unchanged. The
-  warm-up is the one that was asked for, or else a tenth of the rounds, rounded down.
+- **The warning about swaps** picks just the rungs whose swaps are under a tenth of their offers, in
+  rising order, and none unless 20 rounds follow the warm-up. Counting those and printing the line
+  are only tested.
+- **Options.** The simulation is given the experiment, the fit and the faults of the options,
+  unchanged. The warm-up is the one that was asked for, or else a tenth of the rounds, rounded down.
 - **The network** lets no message across a cut, and loses or repeats no other unless it's asked to.
   Its counts of sent, lost and duplicated messages are those of the arrivals that it chose. Bringing
   about those arrivals, the crashes and the changes of speed is only tested.
 - **Who seems to be up.** A worker takes another for up until it has heard nothing from it for more
   than five of its own heartbeats. It tells only its own machine's speed, and knows each worker's by
   the last that it heard from that worker. That this view catches up with the truth is only tested.
-- **Placement.** At each heartbeat, a keeper that has heard the speeds of all who seem to be up puts
-  every copy on one of them. By those speeds, none could finish one more copy sooner than another
-  finishes those it has, and a slower one never has more than a faster one. Working that out always
-  ends. Otherwise a worker's placement only changes to a newer one that it's told of. That the news
+- **Placement.** At each heartbeat, and when it begins the next trial or the real run, a keeper that
+  has heard the speeds of all who seem to be up puts every copy on one of them. By those speeds,
+  none could finish one more copy sooner than another finishes those it has, and a slower one never
+  has more than a faster one. Working that out always ends. Otherwise a worker's placement only
+  changes to one that it's told of, which is newer or is for a later trial or run. That the news
   spreads, and that workers take up their copies, is only tested. A speed here is a job's time,
   rounded up to a microsecond.
 
 ## What's only tested
 - That a run finishes if one worker survives, under random mixes of crashes, restarts, cuts, speed
-  changes, and lost, repeated or reordered messages. Each run is compared with a textbook version.
+  changes, and lost, repeated or reordered messages. Each run is compared with a textbook version,
+  and so is each fit.
+- That a restarted worker learns a fitted ladder from the others, and that the fit starts again if
+  all were down.
 - That the faults really happen: when each machine is down, how fast it works, how often messages
   are lost or repeated, and how long they take.
 - The physics. Sweeps are compared with a plain heat bath, measurements from either start with exact
   sums for a 3 by 3 grid and with Onsager's solution, short ordered runs of large grids with Yang's
   magnetization, and the chance of an uphill swap with the Metropolis rule.
-- The text. Every cell of the two tables, and the line about settling, is compared with one worked
-  out from the textbook run. The heading, the CSV and the account are compared with examples.
+- The text. Every cell of the two tables, and the lines about settling and swaps, is compared with
+  one worked out from the textbook run. The heading, the line about the fit, the CSV and the account
+  are compared with examples.
 - Reading the command line: the options' names and defaults, and what's refused.
 - That handovers and backups keep the repeated work small, and that a grid or a round that arrives
   out of order is still used.
@@ -155,3 +175,6 @@ The default run takes a quarter of a second. The record stays in memory, so a mi
 copies take about 460 MB. The time grows with the square of the workers, since all hear each other's
 heartbeats, and with the square of the copies on one worker. Ten rounds with 1,000 workers, or with
 5,000 copies, take about ten seconds. With 20,000 copies they take three or four minutes.
+
+A trial costs what any run of its length does, and its record is dropped when it's over.
+`--side 64 --fit 20` takes about twelve seconds, for four trials and a run of 25 copies.

@@ -19,6 +19,16 @@ expect_same_record "" "--loss 80 --duplicates 50"
 expect_same_record "--side 500 --sweeps 2 --rounds 40" "--crash 1@3500ms --speed 2=40@1s"
 expect_same_record "--copies 500 --sweeps 5 --rounds 50" "--workers 32 --crash 0,5@50ms"
 expect_same_record "--side 2 --sweeps 1 --rounds 50000" "--crash 0,1@5s --crash 2,3@9s..10s"
+expect_same_record "--side 32 --sweeps 5 --fit 40" \
+  "--crash 0,1,2,3@300ms..310ms --crash 0@500ms..1500ms --cut 1,2@900ms..2s --speed 3=30@1s --loss 5"
+expect_same_record "--temperatures $(seq -s, 1 500) --sweeps 1 --rounds 20" "--speed 0=1"
+
+# A fit that grows to hundreds of rungs can be given back.
+study="--side 8 --sweeps 1 --rounds 20"
+"$PROGRAM" $study --fit 100 --trial-rounds 30 --max-copies 1000000 > fitted 2> account
+"$PROGRAM" $study $(sed -n '2s/.*: //p' fitted) > listed 2> account
+sed 2d fitted | cmp - listed
+[ "$(awk '{ print $1; exit }' fitted)" -gt 200 ]
 
 for format in "" --csv; do
   code=0
