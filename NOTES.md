@@ -1,10 +1,18 @@
 # Notes
 
+## Open question
+**May a worker go beyond `--slots` when nobody has room?** The ticket doesn't say. It happens when
+crashes or cuts leave too few workers, or a fit adds more copies than `--workers` times N. Waiting
+or giving up would break rule 4, and a shorter ladder would break rule 3. So for now the run goes
+on, and the extra copies are shared out as rule 12 says. Its time is then not that of a run within
+the slots, and only the account's placements show it.
+
 ## Rules that must always hold
 1. In every completed round, a trial's too, each temperature belongs to exactly one copy.
 2. Both partners reach the same swap decision, from their integer energies and the shared seed.
-3. Crashes, placement and the network change the running time, and never a recorded measurement.
-   With either start, and with or without `--fit`, they change no byte of standard output.
+3. Crashes, placement, slots and the network change the running time, and never a recorded
+   measurement. With either start, and with or without `--fit`, they change no byte of standard
+   output.
 4. The run, fitted or not, finishes as long as one worker stays up, or comes back.
 5. Copies are only given to workers that seem to be up, and a faster worker never gets fewer
    copies than a slower one. Faster means a shorter job, in whole microseconds. That goes for the
@@ -17,6 +25,8 @@
 10. A fitted ladder rises strictly and keeps all of the first trial's temperatures. Given back as
     `--temperatures`, without fitting, it prints the same bytes, apart from the line about the fit.
 11. A fit adds rungs only midway between weak neighbors, and none beyond `--max-copies`.
+12. No worker is given more copies than `--slots` while another that seems to be up has room. If all
+    are full, the extra copies are spread evenly, and the odd ones go to the fastest.
 
 ## Other rules
 - The magnet is the square Ising model with wrapped edges, a coupling of 1 and no field.
@@ -61,5 +71,9 @@
 - The copies are first dealt out in turn. The keeper moves none while a worker that seems to be up
   hasn't told its speed. After a trial it waits for those speeds too, and then places all the copies
   afresh by them.
+- The keeper can't tell a crash from a cut or from lost heartbeats, so any of them can take a worker
+  beyond its slots. Extra copies move off again at the first placement that has room for them.
+- With `--fit`, the slots are checked against the copies that were asked for, before any repeats are
+  dropped, and not against `--max-copies`.
 - The side, copies, sweeps, workers and temperatures stop at a million, to keep the arithmetic in
   range. Time or memory runs out well before the largest side, copies or workers.
