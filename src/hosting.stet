@@ -13,13 +13,13 @@ fn Worker.replica(self, id: CopyId) -> edit Replica {
 fn Worker.rebalance(edit self) {
   claim @placement.hosts.size == (old @placement).hosts.size
   claim if @peers.knows_speeds() {
-    @peers.is_fair(@placement.hosts)
+    @peers.is_fair(@placement.hosts, @plan.slots)
   } else {
     @placement == old @placement
   }
 
   candidates = @peers.candidates() else return
-  hosts = rebalanced(@placement.hosts, candidates)
+  hosts = rebalanced(@placement.hosts, candidates, @plan.slots)
   if hosts == @placement.hosts { return }
 
   next = Placement { version: @placement.version + 1, hosts }

@@ -17,7 +17,7 @@ fn Worker.open_next_stage(edit self) {
   claim @id == old @id and @plan == old @plan and identical(@peers, old @peers)
   claim if @peers.keeper() == @id and @peers.knows_speeds() {
     @opening.stage.number > (old @opening).stage.number
-      and @peers.is_fair(@placement.hosts)
+      and @peers.is_fair(@placement.hosts, @plan.slots)
       and @placement.hosts.size == @ledger.experiment.copies
   } else {
     @opening.stage.number == (old @opening).stage.number and @placement == old @placement
@@ -28,7 +28,7 @@ fn Worker.open_next_stage(edit self) {
 
   stage = @stage().next(@ledger)
   dealt = Placement.first(stage.experiment().copies, @plan.workers)
-  placement = Placement { ..dealt, hosts: rebalanced(dealt.hosts, candidates) }
+  placement = Placement { ..dealt, hosts: rebalanced(dealt.hosts, candidates, @plan.slots) }
   @actions.push(:log(placement))
   @join(Frozen.of(Opening { stage, placement }))
   @broadcast(:opened)

@@ -2,7 +2,7 @@
 //
 // It can be wrong about who's up. That wastes work, and does no other harm.
 import ./messages { Status }
-import ./placement { Candidate, JobTime, WorkerId, is_in_order }
+import ./placement { Candidate, JobTime, Slots, WorkerId, has_room, is_in_order }
 
 // How many heartbeats a worker may miss before it's taken for down.
 const patience = 5
@@ -30,22 +30,29 @@ pub spec fn Peers.knows_speeds(self) -> Bool {
   }
 }
 
-// Only those that seem to be up have copies. None of them would finish one more sooner than another
-// finishes what it has, and a slower one never has more than a faster one.
-pub spec fn Peers.is_fair(self, hosts: [WorkerId]) -> Bool {
+// Only those that seem to be up have copies. None with room would finish one more sooner than
+// another finishes what it has, and a slower one never has more than a faster one.
+pub spec fn Peers.is_fair(self, hosts: [WorkerId], slots: Slots?) -> Bool {
   (every host in hosts { @is_taken_for_up(host) }) and every a in 0..@peers.size {
     every b in 0..@peers.size {
-      if @is_taken_for_up(a) and @is_taken_for_up(b) { @is_fair_between(hosts, a, b) }
+      if @is_taken_for_up(a) and @is_taken_for_up(b) { @is_fair_between(hosts, slots, a, b) }
     }
   }
 }
 
-spec fn Peers.is_fair_between(self, hosts: [WorkerId], a: WorkerId, b: WorkerId) -> Bool {
+spec fn Peers.is_fair_between(
+  self,
+  hosts: [WorkerId],
+  slots: Slots?,
+  a: WorkerId,
+  b: WorkerId,
+) -> Bool {
   time_a = @told_time(a) else return false
   time_b = @told_time(b) else return false
   load_a = hosts.count(host => host == a)
   load_b = hosts.count(host => host == b)
-  load_a * time_a <= (load_b + 1) * time_b and (time_a <= time_b or load_a <= load_b)
+  (not has_room(load_b, slots) or load_a * time_a <= (load_b + 1) * time_b)
+    and (time_a <= time_b or load_a <= load_b)
 }
 
 pub fn Peers.beat(edit self) {

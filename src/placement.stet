@@ -5,6 +5,9 @@ pub type WorkerId = Size
 // How many microseconds a worker takes to sweep one copy for one round.
 pub type JobTime = Int where it >= 1
 
+// How many copies each worker has room for.
+pub type Slots = Int where 1 <= it <= 1_000_000
+
 // A worker that seems to be up.
 pub data Candidate { id: WorkerId, job_time: JobTime }
 
@@ -31,6 +34,10 @@ pub spec fn load(hosts: [WorkerId], worker: Candidate) -> Int {
   hosts.count(host => host == worker.id)
 }
 
+pub spec fn has_room(copies: Int, slots: Slots?) -> Bool {
+  if slots is some(limit) { copies < limit } else { true }
+}
+
 // So no worker is there twice. One with two speeds could pass a copy to itself forever.
 pub spec fn is_in_order(candidates: [Candidate]) -> Bool {
   every j in 0..candidates.size {
@@ -38,10 +45,12 @@ pub spec fn is_in_order(candidates: [Candidate]) -> Bool {
   }
 }
 
-// Gives each copy whose host is gone to the worker that would finish it soonest, and then relieves
-// the last worker to finish for as long as that helps. Other copies stay, since grids are costly to
-// move.
-pub fn rebalanced(current: [WorkerId], candidates: [Candidate]) -> List<WorkerId> {
+// Gives each copy whose host is gone to the worker with room that would finish it soonest, and then
+// relieves the most burdened worker for as long as that helps. Other copies stay, since grids are
+// costly to move.
+//
+// Every copy needs a host for the run to finish. So if all are full, they share the rest evenly.
+pub fn rebalanced(current: [WorkerId], candidates: [Candidate], slots: Slots?) -> List<WorkerId> {
   require not candidates.is_empty()
   proved require is_in_order(candidates)
 
@@ -49,10 +58,12 @@ pub fn rebalanced(current: [WorkerId], candidates: [Candidate]) -> List<WorkerId
   claim result.size == current.size
   claim every host in result { candidates.any(worker => worker.id == host) }
 
-  // Nobody would finish one more copy sooner than anybody finishes what they have.
+  // Nobody with room would finish one more copy sooner than anybody finishes what they have.
   claim every a in candidates {
     every b in candidates {
-      load(result, a) * a.job_time <= (load(result, b) + 1) * b.job_time
+      if has_room(load(result, b), slots) {
+        load(result, a) * a.job_time <= (load(result, b) + 1) * b.job_time
+      }
     }
   }
 
@@ -66,35 +77,39 @@ pub fn rebalanced(current: [WorkerId], candidates: [Candidate]) -> List<WorkerId
   var hosts = copy current
   for id in 0..hosts.size {
     if not candidates.any(worker => worker.id == hosts[id]) {
-      hosts[id] = soonest_with_one_more(hosts, candidates).id
+      hosts[id] = best_for_one_more(hosts, candidates, slots).id
     }
   }
 
   loop {
     decreases total_wait(hosts, candidates)
 
-    giver = candidates.max_by(worker => finish_time(hosts, worker, 0)) else panic("there's one")
-    taker = soonest_with_one_more(hosts, candidates)
+    giver = candidates.max_by(worker => burden(hosts, worker, 0, slots)) else panic("there's one")
+    taker = best_for_one_more(hosts, candidates, slots)
 
     // So if the taker can't relieve the giver, nobody can.
-    prove every b in candidates { finish_time(hosts, taker, 1) <= finish_time(hosts, b, 1) }
-    if finish_time(hosts, giver, 0) <= finish_time(hosts, taker, 1) { return hosts }
+    prove every b in candidates { burden(hosts, taker, 1, slots) <= burden(hosts, b, 1, slots) }
+    if burden(hosts, giver, 0, slots) <= burden(hosts, taker, 1, slots) { return hosts }
 
-    id = hosts.find(giver.id) else panic("the last to finish has a copy")
+    id = hosts.find(giver.id) else panic("the most burdened has a copy")
     spec before = hosts
     hosts[id] = taker.id
     proof move_changes_wait(before, hosts, id, giver, taker, candidates)
   }
 }
 
-fn soonest_with_one_more(hosts: [WorkerId], candidates: [Candidate]) -> Candidate {
-  candidates.min_by(worker => finish_time(hosts, worker, 1)) else panic("there's one")
+fn best_for_one_more(hosts: [WorkerId], candidates: [Candidate], slots: Slots?) -> Candidate {
+  candidates.min_by(worker => burden(hosts, worker, 1, slots)) else panic("there's one")
 }
 
-fn finish_time(hosts: [WorkerId], worker: Candidate, extra: u8) -> i128 {
-  claim result == (load(hosts, worker) + extra) * worker.job_time
+// With `extra` more copies, how many a worker has beyond its slots, and when it finishes them all.
+// These are compared in that order, so no speed makes up for a lack of room.
+fn burden(hosts: [WorkerId], worker: Candidate, extra: u8, slots: Slots?) -> (Int, i128) {
+  claim result.1 == (load(hosts, worker) + extra) * worker.job_time
 
-  i128(hosts.count(host => host == worker.id) + extra) * worker.job_time
+  copies = hosts.count(host => host == worker.id) + extra
+  beyond = if slots is some(limit) { max(copies - limit, 0) } else { 0 }
+  (beyond, i128(copies) * worker.job_time)
 }
 
 // Twice the sum of the times at which the copies are finished. Every move makes it smaller.

@@ -19,7 +19,7 @@ import ./fit { Fit }
 import ./ledger { Ledger, Round }
 import ./messages { Message, Opening, Status }
 import ./peers { Peers }
-import ./placement { JobTime, Placement, WorkerId, rebalanced }
+import ./placement { JobTime, Placement, Slots, WorkerId, rebalanced }
 import ./replica { Offer, Outcome, Replica }
 import ./stage { Stage }
 
@@ -27,7 +27,13 @@ pub type WorkerCount = Int where 1 <= it <= 1_000_000
 pub type RoundCount = Int where it >= 1
 
 // What every worker knows from the start.
-pub data Plan { experiment: Experiment, rounds: RoundCount, workers: WorkerCount, fit: Fit? = none }
+pub data Plan {
+  experiment: Experiment,
+  rounds: RoundCount,
+  workers: WorkerCount,
+  fit: Fit? = none,
+  slots: Slots? = none,
+}
 
 // One round's sweeps of one copy. A worker does one job at a time.
 pub data Job { stage: Size, id: CopyId, round: Size }
@@ -126,12 +132,13 @@ pub fn Worker.handle(edit self, event: Event) -> List<Action> {
   // a placement as it's told.
   claim if @opening.stage.number > known.0 {
     @peers.keeper() == @id
-      and @peers.is_fair(@placement.hosts)
+      and @peers.is_fair(@placement.hosts, @plan.slots)
       and @placement.hosts.size == @ledger.experiment.copies
   } else {
     match event {
-      :heartbeat(_) if @peers.keeper() == @id and @peers.knows_speeds() =>
-        @peers.is_fair(@placement.hosts) and @placement.hosts.size == known.1.hosts.size
+      :heartbeat(_) if @peers.keeper() == @id and @peers.knows_speeds() => @placement.hosts.size
+          == known.1.hosts.size
+        and @peers.is_fair(@placement.hosts, @plan.slots)
       :received(_, told, :status(status))
         if told.stage.number == known.0 and status.placement.supersedes(known.1) =>
           @placement == status.placement
