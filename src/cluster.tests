@@ -289,6 +289,62 @@ test "a crash at any moment between stages leaves the fit and the record as they
   expect entries_of(done.ledger) == plain_run(plan.experiment.on(expected.ladder), 2)
 }
 
+test "workers go beyond their slots only while too few are up, and leftover grids take none" {
+  plan = Plan { ..timed_plan(4, rounds: 300), slots: 1 }
+  scenario = Scenario {
+    speed_changes: [SpeedChange { worker: 3, speed: 1000 }],
+    crashes: [Outage { workers: [0, 1], from: 15ms, until: 40ms }],
+  }
+
+  done = run(plan, scenario)
+  expect placements(done).map(hosts => hosts.sorted()) == [[2, 2, 3, 3], [0, 1, 2, 3]]
+  expect entries_of(done.ledger) == plain_run(plan.experiment, 300)
+}
+
+test "each stage opens within the slots, until the fit outgrows them" {
+  plan = Plan { ..fitted_plan(2), slots: 2 }
+  done = run(plan, Scenario { speed_changes: [SpeedChange { worker: 1, speed: 40 }] })
+  expect placements(done).map(hosts => hosts.sorted())
+    == [[1, 1], [0, 1, 1], [0, 0, 1, 1, 1], [0, 0, 1, 1, 1]]
+}
+
+type FewSlots = Int where 1 <= it <= 3
+
+test "whatever goes wrong, slots change no fit or record, and a survivor finishes" (
+  seed: u64,
+  copies: FewCopies,
+  workers: FewWorkers,
+  small: SmallFit?,
+  slots: FewSlots,
+) {
+  fit = small.map(wanted => wanted.fit())
+  plan = Plan { experiment: small_experiment(seed, copies), rounds: 40, workers, fit }
+  done = run(Plan { ..plan, slots }, random_scenario(seed, workers))
+
+  unlimited = run(plan, Scenario {})
+  expect done.stage == unlimited.stage and done.ledger.rounds == unlimited.ledger.rounds
+}
+
+test "while enough workers stay up and in touch, none is given more than its slots" (
+  seed: u64,
+  workers: FewWorkers,
+  slots: FewSlots,
+) {
+  // Any that crash are spares, and the rest have just enough room.
+  copies = max(workers * slots, 2)
+  needed = copies.ceil_div(slots)
+  troubles = random_scenario(seed, needed + 2)
+  crashes =
+    troubles.crashes.map(crash => { Outage { ..crash, workers: crash.workers.map(id => id % 2) } })
+
+  experiment = Experiment { ..small_experiment(seed), copies }
+  plan = Plan { experiment, rounds: 150, workers: needed + 2, slots }
+  done = run(plan, Scenario { speed_changes: troubles.speed_changes, crashes })
+  for hosts in placements(done) {
+    for id in 0..plan.workers { expect hosts.count(host => host == id) <= slots }
+  }
+}
+
 // The tests above would pass if no fault ever happened. Those below look at the faults themselves.
 
 test "a duplicated message reaches its worker twice" {
