@@ -85,6 +85,22 @@ place of the fit and the first ladder.
 Trials are in no table or CSV, and `--csv` has neither that line nor the warning. The account tells
 when each trial first ends, and its totals include the trials.
 
+## Sharing the machines
+A fast worker may take every copy. `--slots N`, from 1 to 1,000,000, gives each worker room for N.
+A full worker is passed over, and the copy goes to the worker with room that would finish it
+soonest. That holds whenever copies are placed, and it changes the time but not the results:
+
+    $ tmp/tempering --speed 3=1000 --slots 3 > results.txt
+        2.000 ms  worker 0 places the copies on workers 3 1 2 3 0 1 2 3
+
+Backups, and grids left over from copies that have moved, take no slots. Asking for more copies than
+`--workers` times N is a wrong option.
+
+**If all the workers that seem to be up are full, they go beyond their slots,** so that the run
+still finishes. That happens when crashes, cuts or lost heartbeats leave too few, or when a fit adds
+too many rungs, which `--max-copies` can prevent. The extra copies are spread evenly, with the odd
+ones on the fastest, and move off when there's room again. The placements in the account show it.
+
 ## How it works
 Every worker follows the same rules, which are in src/worker.stet and its three parts.
 

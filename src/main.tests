@@ -573,3 +573,72 @@ test "a wrong fit is refused, and so are its options without it" with scenarios 
     expect_refusal("--max-copies 100", "--max-copies needs --fit")
   })
 }
+
+// The results are those of the same command with no slots, and the account has these placements.
+fn expect_placements(command: Str, slots: Int, expected: List<Text>) {
+  result = run_command("{command} --slots {slots}")
+  expect result.exit_code == 0 and result.stdout == run_command(command).stdout
+
+  placed = result.stderr.lines().filter_map(line => line.cut_text("the copies on workers ").1)
+  expect placed.map(hosts => "{hosts}") == expected
+}
+
+test "a full worker is passed over, however fast it is" with scenarios {
+  with_tool(() => {
+    expect_placements("--rounds 30 --speed 3=1000", 3, ["3 1 2 3 0 1 2 3"])
+    expect_placements("--rounds 30 --workers 3 --copies 7 --speed 1=100 --speed 2=1000", 4, [
+      "2 1 2 2 1 2 1",
+    ])
+  })
+}
+
+test "slots hold after a crash, and after a change of speed" with scenarios {
+  crash = "--copies 5 --speed 1=1000 --speed 2=20 --speed 3=15 --crash 3@10ms"
+  change = "--copies 4 --workers 2 --speed 1=1000 --speed 1=5@20ms --speed 0=1000@20ms"
+  with_tool(() => {
+    expect_placements("--rounds 100 {crash}", 2, ["1 1 2 3 0", "1 1 2 2 0"])
+    expect_placements("--rounds 100 {change}", 3, ["1 1 0 1", "0 0 0 1"])
+  })
+}
+
+const growing_fit = "--side 12 --copies 3 --coldest 1.5 --hottest 3.5 --sweeps 3 --rounds 120 "
+  + "--warmup 30 --fit 25 --workers 3 --speed 1=20 --speed 2=1000"
+
+test "slots hold in each trial of a fit, and in its real run" with scenarios {
+  with_tool(() => {
+    trials: List<Text> = ["2 2 2", "2 1 2 2 1", "2 1 2 1 1 2 0", "2 1 2 0 1 2 0 1"]
+    expect_placements(growing_fit, 3, trials + ["2 1 2 0 1 2 0 1"])
+  })
+}
+
+test "the copies may fill the slots exactly" with scenarios {
+  listed = "--temperatures 1.8,2.269,3 --side 4 --sweeps 1 --rounds 3 --csv --workers 3"
+  with_tool(() => {
+    expect_placements(listed, 1, [])
+    expect_placements("--rounds 30 --speed 3=1000", 2, [])
+  })
+}
+
+test "a run that's left with too few slots still finishes, with the same results" with scenarios {
+  with_tool(() => {
+    expect_placements("--rounds 30 --speed 3=1000 --crash 0@5ms", 2, ["3 1 2 3 1 1 2 3"])
+    expect_placements("--rounds 30 --crash 0,1,2@5ms", 2, ["3 3 3 3 3 3 3 3"])
+
+    trials: List<Text> = ["2 1 2 0 1", "2 1 2 0 1 2 0", "2 1 2 0 1 2 0 1"]
+    expect_placements(growing_fit, 1, trials + ["2 1 2 0 1 2 0 1"])
+  })
+}
+
+test "a wrong number of slots is refused, and so are too few for the copies" with scenarios {
+  too_few = "--workers times --slots has to be at least the number of copies"
+  with_tool(() => {
+    for slots in ["0", "-1", "2.5", "many", "1000001"] {
+      expect_refusal("--slots={slots}", "--slots")
+    }
+
+    expect_refusal("--workers 3 --slots 2", too_few)
+    expect_refusal("--copies 9 --slots 2", too_few)
+    expect_refusal("--copies 9 --slots 2 --fit 20", too_few)
+    expect_refusal("--temperatures 1,2,3 --workers 2 --slots 1", too_few)
+  })
+}

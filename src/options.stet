@@ -7,6 +7,7 @@ import ./grid { Side }
 import ./incidents { Outage, SpeedChange }
 import ./ladder { CopyCount, Ladder, Temperature }
 import ./network { Conditions, Latency, Percent }
+import ./placement { Slots }
 import ./worker { Plan, RoundCount, WorkerCount }
 
 const usual_copies = 8
@@ -31,6 +32,7 @@ pub data Options {
   warmup: Size?,  // rounds to leave out of the averages, or else the first tenth
   csv: Bool,  // print every round as CSV, in place of the tables
   workers: WorkerCount = 4,  // how many workers, which are numbered from 0
+  slots: Slots?,  // the most copies on a worker, unless all that are up are full
   speed: List<SpeedChange>,  // a worker's spins per microsecond, in place of 10
   crash: List<Outage>,  // these workers lose everything, and restart at the end, if any
   latency: Latency = 100us,  // a message takes from one to two times this
@@ -46,6 +48,8 @@ pub data Options {
     (coldest else usual_coldest) < (hottest else usual_hottest),
     "--coldest has to be below --hottest",
     (warmup else 0) < rounds, "--warmup has to be less than --rounds",
+    if slots is some(room) { copy_count(copies, temperatures) <= workers * room } else { true },
+    "--workers times --slots has to be at least the number of copies",
     speed.all(change => change.worker < workers), "--speed names a worker that doesn't exist",
     all_exist(crash, workers), "--crash names a worker that doesn't exist",
     all_exist(cut, workers), "--cut names a worker that doesn't exist"
@@ -59,6 +63,10 @@ pub Options is cli.Cli {
   speed as "--speed W=N[@TIME]",
   crash as "--crash W,...@TIME[..END]",
   cut as "--cut W,...@TIME[..END]"
+}
+
+fn copy_count(copies: CopyCount?, temperatures: Ladder?) -> CopyCount {
+  if temperatures is some(ladder) { ladder.temperatures.size } else { copies else usual_copies }
 }
 
 fn all_exist(outages: [Outage], workers: Int) -> Bool {
@@ -75,7 +83,7 @@ pub fn Options.warmup_rounds(self) -> Int {
 }
 
 pub fn Options.plan(self) -> Plan {
-  claim result.rounds == @rounds and result.workers == @workers
+  claim result.rounds == @rounds and result.workers == @workers and result.slots == @slots
   claim result.experiment.seed == @seed and result.experiment.start == @start
   claim result.experiment.side == @side and result.experiment.sweeps == @sweeps
   claim match result.experiment.spacing {
@@ -91,11 +99,13 @@ pub fn Options.plan(self) -> Plan {
     fit.trial_rounds == (@trial_rounds else 200) and fit.max_copies == (@max_copies else 100)
   }
 
-  (copies, spacing) = if @temperatures is some(ladder) {
-    (ladder.temperatures.size, Spacing.listed(Frozen.of(ladder)))
+  // The workers have room for the copies that were asked for.
+  claim if @slots is some(room) { result.experiment.copies <= @workers * room }
+
+  spacing = if @temperatures is some(ladder) {
+    Spacing.listed(Frozen.of(ladder))
   } else {
-    ends = Spacing.geometric(@coldest else usual_coldest, @hottest else usual_hottest)
-    (@copies else usual_copies, ends)
+    Spacing.geometric(@coldest else usual_coldest, @hottest else usual_hottest)
   }
 
   experiment = Experiment {
@@ -103,7 +113,7 @@ pub fn Options.plan(self) -> Plan {
     start: @start,
     side: @side,
     sweeps: @sweeps,
-    copies,
+    copies: copy_count(@copies, @temperatures),
     spacing,
   }
 
@@ -111,7 +121,7 @@ pub fn Options.plan(self) -> Plan {
     Fit { goal, trial_rounds: @trial_rounds else 200, max_copies: @max_copies else 100 }
   })
 
-  Plan { experiment, rounds: @rounds, workers: @workers, fit }
+  Plan { experiment, rounds: @rounds, workers: @workers, fit, slots: @slots }
 }
 
 pub fn Options.scenario(self) -> Scenario {
@@ -136,6 +146,7 @@ pub spec fn is_same_study(a: Options, b: Options) -> Bool {
   a == Options {
     ..b,
     workers: a.workers,
+    slots: a.slots,
     speed: a.speed,
     crash: a.crash,
     latency: a.latency,

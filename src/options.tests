@@ -47,6 +47,11 @@ test "a fit reaches the plan, with its defaults or without" {
     == Fit { goal: 100, trial_rounds: 2, max_copies: 3 }
 }
 
+test "slots reach the plan, up to the most that there can be" {
+  expect parsed("--slots 2").plan().slots == 2
+  expect parsed("--slots 1000000 --workers 1000000").plan().slots == 1_000_000
+}
+
 test "each fault reaches the scenario, including those that never end" {
   options = parsed(
     "--workers 6 --speed 5=20 --speed 1=3@2ms --crash 0,4@1ms..3ms --crash 2@4ms --cut 3@5ms "
