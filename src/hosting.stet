@@ -10,13 +10,11 @@ fn Worker.replica(self, id: CopyId) -> edit Replica {
   @replicas.get(id) else panic("a worker has a grid for each copy that it hosts")
 }
 
+spec fn Worker.is_placed_fairly(self) -> Bool { @peers.is_fair(@placement.hosts, @plan.slots) }
+
 fn Worker.rebalance(edit self) {
   claim @placement.hosts.size == (old @placement).hosts.size
-  claim if @peers.knows_speeds() {
-    @peers.is_fair(@placement.hosts, @plan.slots)
-  } else {
-    @placement == old @placement
-  }
+  claim if @peers.knows_speeds() { @is_placed_fairly() } else { @placement == old @placement }
 
   candidates = @peers.candidates() else return
   hosts = rebalanced(@placement.hosts, candidates, @plan.slots)

@@ -17,7 +17,7 @@ fn Worker.open_next_stage(edit self) {
   claim @id == old @id and @plan == old @plan and identical(@peers, old @peers)
   claim if @peers.keeper() == @id and @peers.knows_speeds() {
     @opening.stage.number > (old @opening).stage.number
-      and @peers.is_fair(@placement.hosts, @plan.slots)
+      and @is_placed_fairly()
       and @placement.hosts.size == @ledger.experiment.copies
   } else {
     @opening.stage.number == (old @opening).stage.number and @placement == old @placement

@@ -2,7 +2,7 @@
 //
 // It can be wrong about who's up. That wastes work, and does no other harm.
 import ./messages { Status }
-import ./placement { Candidate, JobTime, Slots, WorkerId, has_room, is_in_order }
+import ./placement { Candidate, JobTime, Slots, WorkerId, has_room, is_in_order, keeps_to_slots }
 
 // How many heartbeats a worker may miss before it's taken for down.
 const patience = 5
@@ -31,7 +31,8 @@ pub spec fn Peers.knows_speeds(self) -> Bool {
 }
 
 // Only those that seem to be up have copies. None with room would finish one more sooner than
-// another finishes what it has, and a slower one never has more than a faster one.
+// another finishes what it has, and a slower one never has more than a faster one. None goes beyond
+// its slots until all are full, and then they share the rest evenly.
 pub spec fn Peers.is_fair(self, hosts: [WorkerId], slots: Slots?) -> Bool {
   (every host in hosts { @is_taken_for_up(host) }) and every a in 0..@peers.size {
     every b in 0..@peers.size {
@@ -53,6 +54,7 @@ spec fn Peers.is_fair_between(
   load_b = hosts.count(host => host == b)
   (not has_room(load_b, slots) or load_a * time_a <= (load_b + 1) * time_b)
     and (time_a <= time_b or load_a <= load_b)
+    and keeps_to_slots(load_a, load_b, slots)
 }
 
 pub fn Peers.beat(edit self) {

@@ -38,6 +38,12 @@ pub spec fn has_room(copies: Int, slots: Slots?) -> Bool {
   if slots is some(limit) { copies < limit } else { true }
 }
 
+// A worker goes beyond its slots only if the other is full too, and has at most one copy fewer.
+pub spec fn keeps_to_slots(own: Int, other: Int, slots: Slots?) -> Bool {
+  limit = slots else return true
+  own <= limit or (other >= limit and own <= other + 1)
+}
+
 // So no worker is there twice. One with two speeds could pass a copy to itself forever.
 pub spec fn is_in_order(candidates: [Candidate]) -> Bool {
   every j in 0..candidates.size {
@@ -74,6 +80,15 @@ pub fn rebalanced(current: [WorkerId], candidates: [Candidate], slots: Slots?) -
     }
   }
 
+  claim every a in candidates {
+    every b in candidates { keeps_to_slots(load(result, a), load(result, b), slots) }
+  }
+
+  // If there are slots enough, nobody takes one that belongs to another group.
+  claim if slots is some(limit) and current.size <= candidates.size * limit {
+    every worker in candidates { load(result, worker) <= limit }
+  }
+
   var hosts = copy current
   for id in 0..hosts.size {
     if not candidates.any(worker => worker.id == hosts[id]) {
@@ -82,19 +97,22 @@ pub fn rebalanced(current: [WorkerId], candidates: [Candidate], slots: Slots?) -
   }
 
   loop {
-    decreases total_wait(hosts, candidates)
+    decreases (crowding(hosts, candidates, slots), total_wait(hosts, candidates))
 
     giver = candidates.max_by(worker => burden(hosts, worker, 0, slots)) else panic("there's one")
     taker = best_for_one_more(hosts, candidates, slots)
 
     // So if the taker can't relieve the giver, nobody can.
     prove every b in candidates { burden(hosts, taker, 1, slots) <= burden(hosts, b, 1, slots) }
-    if burden(hosts, giver, 0, slots) <= burden(hosts, taker, 1, slots) { return hosts }
+    if burden(hosts, giver, 0, slots) <= burden(hosts, taker, 1, slots) {
+      proof full_workers_need_copies(hosts, candidates, giver, slots)
+      return hosts
+    }
 
     id = hosts.find(giver.id) else panic("the most burdened has a copy")
     spec before = hosts
     hosts[id] = taker.id
-    proof move_changes_wait(before, hosts, id, giver, taker, candidates)
+    proof move_changes_totals(before, hosts, id, giver, taker, candidates, slots)
   }
 }
 
@@ -105,6 +123,7 @@ fn best_for_one_more(hosts: [WorkerId], candidates: [Candidate], slots: Slots?) 
 // With `extra` more copies, how many a worker has beyond its slots, and when it finishes them all.
 // These are compared in that order, so no speed makes up for a lack of room.
 fn burden(hosts: [WorkerId], worker: Candidate, extra: u8, slots: Slots?) -> (Int, i128) {
+  claim result.0 == excess(load(hosts, worker) + extra, slots)
   claim result.1 == (load(hosts, worker) + extra) * worker.job_time
 
   copies = hosts.count(host => host == worker.id) + extra
@@ -112,7 +131,21 @@ fn burden(hosts: [WorkerId], worker: Candidate, extra: u8, slots: Slots?) -> (In
   (beyond, i128(copies) * worker.job_time)
 }
 
-// Twice the sum of the times at which the copies are finished. Every move makes it smaller.
+spec fn excess(copies: Int, slots: Slots?) -> Int {
+  if slots is some(limit) { max(copies - limit, 0) } else { 0 }
+}
+
+// Twice the sum of how far each copy is beyond its host's slots. No move makes it larger.
+spec fn crowding(hosts: [WorkerId], candidates: [Candidate], slots: Slots?) -> Int {
+  claim result >= 0
+
+  last = candidates.last() else return 0
+  crowding(hosts, candidates[..candidates.size - 1], slots)
+    + wait(excess(load(hosts, last), slots), 1)
+}
+
+// Twice the sum of the times at which the copies are finished. A move that leaves the crowding as
+// it was makes this smaller.
 spec fn total_wait(hosts: [WorkerId], candidates: [Candidate]) -> Int {
   claim result >= 0
 
@@ -122,14 +155,15 @@ spec fn total_wait(hosts: [WorkerId], candidates: [Candidate]) -> Int {
 
 spec fn wait(copies: Int, job_time: Int) -> Int { copies * (copies + 1) * job_time }
 
-// A move takes away the giver's last finishing time, and adds one to the taker's.
-proof fn move_changes_wait(
+// A move takes away the giver's last burden, and adds one to the taker's.
+proof fn move_changes_totals(
   before: [WorkerId],
   after: [WorkerId],
   id: Int,
   giver: Candidate,
   taker: Candidate,
   candidates: [Candidate],
+  slots: Slots?,
 ) {
   require is_in_order(candidates) and giver.id != taker.id
   require 0 <= id < before.size
@@ -144,7 +178,34 @@ proof fn move_changes_wait(
       - (if candidates.has(giver) { 2 * load(before, giver) * giver.job_time } else { 0 })
       + (if candidates.has(taker) { 2 * (load(before, taker) + 1) * taker.job_time } else { 0 })
 
+  claim crowding(after, candidates, slots)
+    == crowding(before, candidates, slots)
+      - (if candidates.has(giver) { 2 * excess(load(before, giver), slots) } else { 0 })
+      + (if candidates.has(taker) { 2 * excess(load(before, taker) + 1, slots) } else { 0 })
+
   if candidates.size > 0 {
-    move_changes_wait(before, after, id, giver, taker, candidates[..candidates.size - 1])
+    move_changes_totals(before, after, id, giver, taker, candidates[..candidates.size - 1], slots)
+  }
+}
+
+// If all are full and one is overfull, there are more copies than slots.
+proof fn full_workers_need_copies(
+  hosts: [WorkerId],
+  candidates: [Candidate],
+  busiest: Candidate,
+  slots: Slots?,
+) {
+  require is_in_order(candidates)
+
+  claim if slots is some(limit)
+      and candidates.last() is some(last)
+      and candidates.all(worker => load(hosts, worker) >= limit) {
+    hosts.count(host => host <= last.id)
+      >= candidates.size * limit
+        + (if candidates.has(busiest) { load(hosts, busiest) - limit } else { 0 })
+  }
+
+  if candidates.size > 0 {
+    full_workers_need_copies(hosts, candidates[..candidates.size - 1], busiest, slots)
   }
 }

@@ -132,13 +132,12 @@ pub fn Worker.handle(edit self, event: Event) -> List<Action> {
   // a placement as it's told.
   claim if @opening.stage.number > known.0 {
     @peers.keeper() == @id
-      and @peers.is_fair(@placement.hosts, @plan.slots)
+      and @is_placed_fairly()
       and @placement.hosts.size == @ledger.experiment.copies
   } else {
     match event {
-      :heartbeat(_) if @peers.keeper() == @id and @peers.knows_speeds() => @placement.hosts.size
-          == known.1.hosts.size
-        and @peers.is_fair(@placement.hosts, @plan.slots)
+      :heartbeat(_) if @peers.keeper() == @id and @peers.knows_speeds() =>
+        @is_placed_fairly() and @placement.hosts.size == known.1.hosts.size
       :received(_, told, :status(status))
         if told.stage.number == known.0 and status.placement.supersedes(known.1) =>
           @placement == status.placement
