@@ -80,11 +80,12 @@ pub fn rebalanced(current: [WorkerId], candidates: [Candidate], slots: Slots?) -
     }
   }
 
+  // Nobody is overfull while another has room, and any extra copies are spread evenly.
   claim every a in candidates {
     every b in candidates { keeps_to_slots(load(result, a), load(result, b), slots) }
   }
 
-  // If there are slots enough, nobody takes one that belongs to another group.
+  // If there are slots enough, nobody takes one that belongs to another research group.
   claim if slots is some(limit) and current.size <= candidates.size * limit {
     every worker in candidates { load(result, worker) <= limit }
   }

@@ -75,7 +75,7 @@ pub proof fn holders_differ(experiment: Experiment, round: Size, a: Rung, b: Run
 
     // Swaps can be undone, so two different rungs got their copies from two different rungs.
     swaps_are_mutual(experiment, before, a)
-    swaps_are_mutual(experiment, before, b)
+    swaps_are_mutual(experiment, before, b)  // The argument is the same for either rung.
     holders_differ(
       experiment,
       before,
