@@ -128,11 +128,11 @@ options once those have been read, and say nothing of a run that panics or never
   swap is one-sided, and the next round finds each copy on the rung that it moved to. Any two
   neighboring rungs are partners every other round, and they always swap unless the hotter copy has
   the higher energy.
-- **The same results.** Two commands that differ only in `--workers`, `--speed`, `--crash`, `--cut`,
-  `--latency`, `--loss`, `--duplicates` and `--network-seed` print the same bytes to standard
-  output, if both exit with 0. That goes for fitted runs too. What's printed depends on the record,
-  the fit's outcome, the warm-up and `--csv` alone. That it's the right text for those is only
-  tested.
+- **The same results.** Two commands that differ only in `--workers`, `--slots`, `--speed`,
+  `--crash`, `--cut`, `--latency`, `--loss`, `--duplicates` and `--network-seed` print the same
+  bytes to standard output, if both exit with 0. That goes for fitted runs too. What's printed
+  depends on the record, the fit's outcome, the warm-up and `--csv` alone. That it's the right text
+  for those is only tested.
 - **The fit.** A listed or fitted ladder rises strictly. A fitted one keeps all of the first trial's
   temperatures, and has no more than `--max-copies` unless it started longer. Given a trial's swap
   rates, new rungs are only chosen midway between weak neighbors, and none is left out unless the
@@ -149,8 +149,9 @@ options once those have been read, and say nothing of a run that panics or never
 - **The warning about swaps** picks just the rungs whose swaps are under a tenth of their offers, in
   rising order, and none unless 20 rounds follow the warm-up. Counting those and printing the line
   are only tested.
-- **Options.** The simulation is given the experiment, the fit and the faults of the options,
-  unchanged. The warm-up is the one that was asked for, or else a tenth of the rounds, rounded down.
+- **Options.** The simulation is given the experiment, the fit, the slots and the faults of the
+  options, unchanged. The warm-up is the one that was asked for, or else a tenth of the rounds,
+  rounded down.
 - **The network** lets no message across a cut, and loses or repeats no other unless it's asked to.
   Its counts of sent, lost and duplicated messages are those of the arrivals that it chose. Bringing
   about those arrivals, the crashes and the changes of speed is only tested.
@@ -159,16 +160,19 @@ options once those have been read, and say nothing of a run that panics or never
   the last that it heard from that worker. That this view catches up with the truth is only tested.
 - **Placement.** At each heartbeat, and when it begins the next trial or the real run, a keeper that
   has heard the speeds of all who seem to be up puts every copy on one of them. By those speeds,
-  none could finish one more copy sooner than another finishes those it has, and a slower one never
-  has more than a faster one. Working that out always ends. Otherwise a worker's placement only
-  changes to one that it's told of, which is newer or is for a later trial or run. That the news
-  spreads, and that workers take up their copies, is only tested. A speed here is a job's time,
+  none with room could finish one more copy sooner than another finishes those it has, and a slower
+  one never has more than a faster one. Working that out always ends. Otherwise a worker's placement
+  only changes to one that it's told of, which is newer or is for a later trial or run. That the
+  news spreads, and that workers take up their copies, is only tested. A speed here is a job's time,
   rounded up to a microsecond.
+- **Slots.** In those placements, no worker has more than `--slots` if those that seem to be up have
+  enough between them. If they haven't, all are full, and none has two copies more than another.
+  That the first deal fits in the slots, and which copies move, are only tested.
 
 ## What's only tested
 - That a run finishes if one worker survives, under random mixes of crashes, restarts, cuts, speed
   changes, and lost, repeated or reordered messages. Each run is compared with a textbook version,
-  and so is each fit.
+  and so is each fit. With too few slots, each is compared with a calm run that has no limit.
 - That a restarted worker learns a fitted ladder from the others, and that the fit starts again if
   all were down.
 - That the faults really happen: when each machine is down, how fast it works, how often messages

@@ -592,6 +592,37 @@ test "a full worker is passed over, however fast it is" with scenarios {
   })
 }
 
+test "the tables of a run within its slots" with scenarios {
+  with_tool(() => {
+    expect run_command("--rounds 30 --speed 3=1000 --slots 3").stdout == """
+      8 copies of a 16 x 16 grid, 30 rounds of 20 sweeps, seed 1, ordered start
+
+      Measurements per spin, after 3 rounds of warm-up
+      rung  temperature   energy  magnetization  heat capacity  susceptibility  swaps up
+         0       1.8000  -1.8565         0.9520         0.4687          0.1368       38%
+         1       1.9363  -1.7483         0.9181         0.4660          0.2184       64%
+         2       2.0828  -1.7222         0.9031         0.6865          0.3191       31%
+         3       2.2405  -1.4925         0.7196         1.7600          4.5714       36%
+         4       2.4101  -1.2593         0.4919         1.7329          8.0661       23%
+         5       2.5926  -1.0093         0.3119         0.8212          4.3098       57%
+         6       2.7889  -0.9491         0.1907         0.5194          1.4622       62%
+         7       3.0000  -0.8015         0.1441         0.2463          0.6946         -
+
+      Journeys, from ▁ (coldest) to █ (hottest)
+      copy  last rung  swaps  round trips  rung over time
+         0          3      9            0  ▁▁▁▂▂▁▁▁▁▂▂▂▂▂▃▃▂▂▃▃▃▄▄▄▅▅▄▄▄▄▄
+         1          2      9            0  ▂▂▂▁▁▂▃▃▂▁▁▁▁▁▁▁▁▁▁▂▂▁▁▁▁▁▁▂▃▃▃
+         2          0     12            0  ▃▄▅▅▅▅▄▄▄▄▄▃▃▄▄▄▄▄▅▅▄▃▂▂▃▃▂▁▁▁▁
+         3          4     13            0  ▄▃▃▃▃▄▅▅▅▆▇██▇▆▆▇▇▆▆▆▅▅▅▄▄▅▅▅▅▅
+         4          1     15            0  ▅▅▄▄▄▃▂▂▃▃▃▄▄▃▂▂▃▃▂▁▁▂▃▃▂▂▃▃▂▂▂
+         5          6     11            0  ▆▆▇▇▇██▇▇▇▆▅▅▅▅▅▅▅▄▄▅▆▇▇▆▆▆▆▆▆▇
+         6          5     15            0  ▇████▇▇████▇▆▆▇▇▆▆▇██▇▆▆▇████▇▆
+         7          7     10            0  █▇▆▆▆▆▆▆▆▅▅▆▇██████▇▇████▇▇▇▇██
+
+      """
+  })
+}
+
 test "slots hold after a crash, and after a change of speed" with scenarios {
   crash = "--copies 5 --speed 1=1000 --speed 2=20 --speed 3=15 --crash 3@10ms"
   change = "--copies 4 --workers 2 --speed 1=1000 --speed 1=5@20ms --speed 0=1000@20ms"
@@ -614,8 +645,21 @@ test "slots hold in each trial of a fit, and in its real run" with scenarios {
 test "the copies may fill the slots exactly" with scenarios {
   listed = "--temperatures 1.8,2.269,3 --side 4 --sweeps 1 --rounds 3 --csv --workers 3"
   with_tool(() => {
-    expect_placements(listed, 1, [])
     expect_placements("--rounds 30 --speed 3=1000", 2, [])
+    expect_placements(listed, 1, [])
+    expect run_command("{listed} --slots 1").stdout == """
+      round,rung,temperature,copy,energy,magnetization,next_rung
+      0,0,1.800000,0,-32,16,1
+      0,1,2.269000,1,-32,16,0
+      0,2,3.000000,2,-24,14,2
+      1,0,1.800000,1,-32,16,0
+      1,1,2.269000,0,-24,14,2
+      1,2,3.000000,2,-20,12,1
+      2,0,1.800000,1,-32,16,1
+      2,1,2.269000,2,-32,16,0
+      2,2,3.000000,0,-12,8,2
+
+      """
   })
 }
 

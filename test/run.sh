@@ -22,6 +22,13 @@ expect_same_record "--side 2 --sweeps 1 --rounds 50000" "--crash 0,1@5s --crash 
 expect_same_record "--side 32 --sweeps 5 --fit 40" \
   "--crash 0,1,2,3@300ms..310ms --crash 0@500ms..1500ms --cut 1,2@900ms..2s --speed 3=30@1s --loss 5"
 expect_same_record "--temperatures $(seq -s, 1 500) --sweeps 1 --rounds 20" "--speed 0=1"
+expect_same_record "--side 16 --sweeps 5 --fit 60" "--slots 2 --crash 0@100ms..400ms --loss 5"
+
+# With just enough slots left after two crashes, no worker is given more.
+expect_same_record "--copies 600 --sweeps 5 --rounds 20" \
+  "--workers 32 --slots 20 --speed 7=1000 --crash 0,5@10ms"
+sed -n 's/.*places the copies on workers//p' troubled.account |
+  awk '{ for (i = 1; i <= NF; i++) if (++hosted[NR, $i] > 20) exit 1 }'
 
 # A fit that grows to hundreds of rungs can be given back.
 study="--side 8 --sweeps 1 --rounds 20"
