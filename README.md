@@ -194,7 +194,8 @@ Indexes and arithmetic that the compiler can't prove safe are checked as the pro
 The default run takes a quarter of a second. The record stays in memory, so a million rounds of 8
 copies take about 460 MB. The time grows with the square of the workers, since all hear each other's
 heartbeats, and with the square of the copies on one worker. Ten rounds with 1,000 workers, or with
-5,000 copies, take about ten seconds. With 20,000 copies they take three or four minutes.
+5,000 copies, take about ten seconds. With 20,000 copies they take three or four minutes. Those 5,000
+take over half a minute if `--slots` keeps a very fast worker waiting for the others.
 
 A trial costs what any run of its length does, and its record is dropped when it's over.
 `--side 64 --fit 20` takes about twelve seconds, for four trials and a run of 25 copies.
