@@ -135,10 +135,10 @@ options once those have been read, and say nothing of a run that panics or never
   for those is only tested.
 - **The fit.** A listed or fitted ladder rises strictly. A fitted one keeps all of the first trial's
   temperatures, and has no more than `--max-copies` unless it started longer. Given a trial's swap
-  rates, new rungs are only chosen midway between weak neighbors, and none is left out unless the
-  ladder is full. The rest of the fit is only tested: rounding the first ladder, measuring the
-  rates, the arithmetic of "midway" and "weak", who goes first when room is short, going on from
-  trial to trial, and whether it fell short.
+  rates, new rungs are only chosen midway between weak neighbors, and no weak pair is passed over
+  unless the ladder is full. The rest of the fit is only tested: rounding the first ladder,
+  measuring the rates, the arithmetic of "midway" and "weak", who goes first when room is short,
+  going on from trial to trial, and whether it fell short.
 - **Giving a fit back.** The fitted ladder as `--temperatures`, with no `--fit`, prints the same
   bytes apart from the line about the fit, if both runs exit with 0. That the ladder reads back from
   that line is only tested.
@@ -149,25 +149,33 @@ options once those have been read, and say nothing of a run that panics or never
 - **The warning about swaps** picks just the rungs whose swaps are under a tenth of their offers, in
   rising order, and none unless 20 rounds follow the warm-up. Counting those and printing the line
   are only tested.
-- **Options.** The simulation is given the experiment, the fit, the slots and the faults of the
-  options, unchanged. The warm-up is the one that was asked for, or else a tenth of the rounds,
-  rounded down.
+- **Options.** The simulation is started with the experiment, the fit, the slots and the faults that
+  were asked for. The warm-up is the one that was asked for, or else a tenth of the rounds, rounded
+  down.
+
+The next four rules are proved for whatever settings the simulation hands to its network and its
+workers. **That it hands on the ones you asked for, such as `--slots` and `--cut`, is only tested.**
+So is working out a job's time from `--speed`. A speed here means that time, rounded up to a
+microsecond.
+
 - **The network** lets no message across a cut, and loses or repeats no other unless it's asked to.
-  Its counts of sent, lost and duplicated messages are those of the arrivals that it chose. Bringing
-  about those arrivals, the crashes and the changes of speed is only tested.
+  It counts each message that it sends, loses or duplicates. Delivering the messages, and bringing
+  about the crashes and the changes of speed, is only tested.
 - **Who seems to be up.** A worker takes another for up until it has heard nothing from it for more
-  than five of its own heartbeats. It tells only its own machine's speed, and knows each worker's by
-  the last that it heard from that worker. That this view catches up with the truth is only tested.
-- **Placement.** At each heartbeat, and when it begins the next trial or the real run, a keeper that
-  has heard the speeds of all who seem to be up puts every copy on one of them. By those speeds,
-  none with room could finish one more copy sooner than another finishes those it has, and a slower
-  one never has more than a faster one. Working that out always ends. Otherwise a worker's placement
-  only changes to one that it's told of, which is newer or is for a later trial or run. That the
-  news spreads, and that workers take up their copies, is only tested. A speed here is a job's time,
-  rounded up to a microsecond.
-- **Slots.** In those placements, no worker has more than `--slots` if those that seem to be up have
-  enough between them. If they haven't, all are full, and none has two copies more than another.
-  That the first deal fits in the slots, and which copies move, are only tested.
+  than five of its own heartbeats. It tells the others the speed that it's given, and goes by the
+  last speed that each has told it. That this view catches up with the truth is only tested.
+- **Placement.** A keeper places the copies at each heartbeat, and when it begins the next trial or
+  the real run, once it has heard the speeds of all who seem to be up. Every copy goes to one of
+  them. A slower worker never gets more than a faster one, and no copy would be finished sooner if
+  it moved to the end of the queue on a worker with room. Working that out always ends. A running
+  worker keeps its placement until it makes a new one as keeper, or is told of a later one.
+- **Slots.** In a keeper's placement, no worker has more than its slots if those that seem to be up
+  have enough between them. If they haven't, all are full, and their numbers of copies differ by at
+  most one.
+
+The rest of placement is only tested: that the first deal fits in the slots, which copies move, that
+the news spreads, that workers run just the copies placed on them, and that the account shows the
+placements that were made.
 
 ## What's only tested
 - That a run finishes if one worker survives, under random mixes of crashes, restarts, cuts, speed
