@@ -686,3 +686,32 @@ test "a wrong number of slots is refused, and so are too few for the copies" wit
     expect_refusal("--temperatures 1,2,3 --workers 2 --slots 1", too_few)
   })
 }
+
+test "moving three large grids sends each once or twice" with scenarios {
+  with_tool(() => {
+    result = run_command("--side 1024 --copies 4 --sweeps 1 --rounds 4 --speed 3=100@250ms --csv")
+    expect result.stdout == """
+      round,rung,temperature,copy,energy,magnetization,next_rung
+      0,0,1.800000,0,-1990820,1018862,0
+      0,1,2.134136,1,-1883688,985744,1
+      0,2,2.530298,2,-1716232,930090,2
+      0,3,3.000000,3,-1503984,852930,3
+      1,0,1.800000,0,-1966096,1010560,0
+      1,1,2.134136,1,-1814632,960072,1
+      1,2,2.530298,2,-1573724,867906,2
+      1,3,3.000000,3,-1272248,733574,3
+      2,0,1.800000,0,-1958500,1007558,0
+      2,1,2.134136,1,-1787776,947348,1
+      2,2,2.530298,2,-1499576,825848,2
+      2,3,3.000000,3,-1148008,645734,3
+      3,0,1.800000,0,-1953564,1005566,0
+      3,1,2.134136,1,-1768700,937580,1
+      3,2,2.530298,2,-1447612,791576,2
+      3,3,3.000000,3,-1076868,574676,3
+
+      """
+
+    last = result.stderr.lines().last() else panic("there's an account")
+    expect [3, 4, 5, 6].any(count => last == "Grids sent: {count}, as backups or to new hosts")
+  })
+}
