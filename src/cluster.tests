@@ -113,6 +113,44 @@ test "a new host is handed the grid, and doesn't replay from the seed" {
   expect placements(done).size == 1 and done.jobs.sum() <= 4 * 300 + 13
 }
 
+// How often a worker came to host a copy whose grid was elsewhere.
+fn moves(done: Run, workers: Int) -> Int {
+  var hosts = Placement.first(done.ledger.experiment.copies, workers).hosts, count = 0
+  for entry in done.log {
+    if entry.news is :restarted { count += hosts.count(host => host == entry.worker) }
+    :placed(placement) = entry.news else continue
+    for id, host in placement.hosts { count += Int(host != hosts[id]) }
+    hosts = placement.hosts
+  }
+
+  count
+}
+
+test "if no message is lost, a move costs at most two grids, however long they take" (seed: u64) {
+  set_time_limit(120s)
+
+  // A grid takes up to four heartbeats to arrive. The run is too short for backups.
+  var rng = random.new(seed)
+  experiment = Experiment { ..small_experiment(seed, 3, :ordered), side: rng.between(300, 800) }
+  job_time = experiment.spins() / 10
+  workers = rng.between(2, 4)
+  latency = rng.below(300) * 1us
+  var scenario = Scenario { network: Conditions { seed, latency, duplicates: rng.below(101) } }
+  for _ in 0..rng.between(1, 3) {
+    worker = rng.below(workers)
+    at = rng.between(job_time, 3 * job_time) * 1us
+    if rng.chance(0.3) {
+      until = at + rng.between(1, job_time) * 1us
+      scenario.crashes.push(Outage { workers: [worker], from: at, until })
+    } else {
+      scenario.speed_changes.push(SpeedChange { worker, speed: [1, 30, 100][rng.below(3)], at })
+    }
+  }
+
+  done = run(Plan { experiment, rounds: 4, workers }, scenario)
+  expect done.traffic.grids <= 2 * moves(done, workers)
+}
+
 test "after a crash, only the rounds since the last backup are replayed" {
   crashes: List<Outage> = [Outage { workers: [each(0..4)], from: 50ms }]
   done = run(timed_plan(4, rounds: 300), Scenario { crashes })

@@ -61,7 +61,7 @@ fn Worker.back_up_if_due(edit self, id: CopyId) {
 }
 
 fn Worker.send_grid(edit self, to: WorkerId, id: CopyId) {
-  @send(to, :grid(Frozen.of(@replica(id))))
+  @send(to, :grid(@replica(id).snapshot()))
 }
 
 fn Worker.keep(edit self, replica: Frozen<Replica>) {
