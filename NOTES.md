@@ -64,6 +64,9 @@ the slots, and only the account's placements show it.
   recovery matters more than the time that this costs with thousands of copies.
 - Each copy's grid is backed up on the next worker every 32 rounds. A backup that the network loses
   isn't sent again. A grid takes a microsecond longer to arrive for each 100 spins.
+- A new host that's behind asks for a grid at each heartbeat. A worker that has answered doesn't
+  answer it again until that grid must have been lost. So if nothing is lost, a move costs at most
+  two grids.
 - Placement counts only the time spent sweeping, and not the time spent on messages. A job's time is
   rounded up to a microsecond and copies are whole, so workers of different speeds can tie. Workers
   whose jobs take equally long count as equally fast, and either may have one copy more. With

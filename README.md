@@ -111,6 +111,7 @@ Every worker follows the same rules, which are in src/worker.stet and its three 
 4. At each heartbeat, the keeper moves copies off workers that are silent or slow. If no round has
    been completed since the last one, workers repeat what they've said in the open round.
 5. A new host asks for the latest grid that anyone has, and replays the recorded rounds from there.
+   The grid is sent again only if it hasn't come in the longest time that it could take.
 6. When a trial has ended, the keeper works out the next ladder and places its copies by speed.
    Every message says which trial or run it belongs to, so a worker that's behind or restarted joins
    at once.
@@ -149,6 +150,8 @@ options once those have been read, and say nothing of a run that panics or never
 - **The warning about swaps** picks just the rungs whose swaps are under a tenth of their offers, in
   rising order, and none unless 20 rounds follow the warm-up. Counting those and printing the line
   are only tested.
+- **A grid in a message** is shared and not copied, so it takes at most 1,000 more bytes, whatever
+  its side. How many grids are sent is only tested, and a whole run's memory is measured by hand.
 - **Options.** The simulation is started with the experiment, the fit, the slots and the faults that
   were asked for. The warm-up is the one that was asked for, or else a tenth of the rounds, rounded
   down.
@@ -194,6 +197,7 @@ placements that were made.
 - Reading the command line: the options' names and defaults, and what's refused.
 - That handovers and backups keep the repeated work small, and that a grid or a round that arrives
   out of order is still used.
+- That a move costs at most two grids if no message is lost.
 - That the cuts in the account are those that messages meet.
 
 Indexes and arithmetic that the compiler can't prove safe are checked as the program runs.
@@ -204,6 +208,11 @@ copies take about 460 MB. The time grows with the square of the workers, since a
 heartbeats, and with the square of the copies on one worker. Ten rounds with 1,000 workers, or with
 5,000 copies, take about ten seconds. With 20,000 copies they take three or four minutes. Those 5,000
 take over half a minute if `--slots` keeps a very fast worker waiting for the others.
+
+A grid takes a byte for each spin, so `--side 4096 --sweeps 1 --rounds 5` takes 150 MB. It takes
+200 to 310 MB with a change of speed, a cut, a restart or `--loss 20`, and 520 MB with `--loss 50`.
+Those proportions hold on larger grids. A worker keeps its last grid of each copy that it has hosted
+or backed up, so under heavy loss the memory can grow with the workers times the copies.
 
 A trial costs what any run of its length does, and its record is dropped when it's over.
 `--side 64 --fit 20` takes about twelve seconds, for four trials and a run of 25 copies.

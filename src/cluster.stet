@@ -2,7 +2,7 @@
 import ./incidents { Outage, Speed, SpeedChange }
 import ./ledger { Ledger }
 import ./messages { Message, Opening }
-import ./network { Conditions, Network, Traffic }
+import ./network { Conditions, Network, Timing, Traffic }
 import ./placement { JobTime, Placement, WorkerId }
 import ./stage { Stage }
 import ./timeline { Timeline }
@@ -60,7 +60,7 @@ type Happening =
 
 type Cluster {
   plan: Plan,
-  heartbeat: Duration,
+  timing: Timing,
   machines: List<Machine>,
   network: Network,
   timeline: Timeline<(WorkerId, Happening)>,
@@ -118,9 +118,9 @@ fn Cluster.new(plan: Plan, scenario: Scenario) -> Cluster {
 
   for id in 0..plan.workers { timeline.add(0s, (id, :heartbeat)) }
 
-  machines = List.filled_by(plan.workers, id => Machine { worker: Worker.new(id, plan) })
-  heartbeat = scenario.network.heartbeat()
-  Cluster { plan, heartbeat, machines, network: Network.new(scenario.network), timeline }
+  timing = scenario.network.timing(plan.experiment)
+  machines = List.filled_by(plan.workers, id => Machine { worker: Worker.new(id, plan, timing) })
+  Cluster { plan, timing, machines, network: Network.new(scenario.network), timeline }
 }
 
 fn Cluster.apply(edit self, id: WorkerId, happening: Happening) {
@@ -135,7 +135,7 @@ fn Cluster.apply(edit self, id: WorkerId, happening: Happening) {
 
   match happening {
     :heartbeat => {
-      @timeline.add(@heartbeat, (id, :heartbeat))
+      @timeline.add(@timing.heartbeat, (id, :heartbeat))
       @deliver(id, :heartbeat(@job_time(id)))
     }
     :job_ends(job) => {
@@ -174,7 +174,7 @@ fn Cluster.crash(edit self, id: WorkerId) {
 }
 
 fn Cluster.restart(edit self, id: WorkerId) {
-  @machines[id].worker = Worker.new(id, @plan)
+  @machines[id].worker = Worker.new(id, @plan, @timing)
   @timeline.add(0s, (id, :heartbeat))
   @note(id, :restarted)
 }

@@ -55,6 +55,21 @@ fn Worker.ask_for_grids(edit self) {
   }
 }
 
+// A new host asks at each heartbeat, and a large grid takes many of them to arrive. So a grid is
+// only sent again once the last one must have been lost.
+fn Worker.hand_over(edit self, to: WorkerId, id: CopyId) {
+  if not @replicas.has(id) or @handovers.has((to, id)) { return }
+
+  // The first heartbeat that counts against this may come at once.
+  @handovers[(to, id)] = @timing.grid_round_trip + @timing.heartbeat
+  @send_grid(to, id)
+}
+
+fn Worker.age_handovers(edit self) {
+  for _, edit time_left in @handovers { time_left -= @timing.heartbeat }
+  @handovers.retain((_, time_left) => time_left > 0s)
+}
+
 fn Worker.back_up_if_due(edit self, id: CopyId) {
   is_due = @replica(id).round % rounds_between_backups == 0
   if is_due and @peers.neighbor() is some(neighbor) { @send_grid(neighbor, id) }

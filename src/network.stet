@@ -1,5 +1,6 @@
 // The simulated network, which decides whether a message arrives, how often and when.
 import random
+import ./experiment { Experiment }
 import ./incidents { Outage }
 import ./messages { Message }
 import ./placement { WorkerId }
@@ -20,6 +21,20 @@ pub data Conditions {
 
 // Several round trips, so that an answer can come before its question is repeated.
 pub fn Conditions.heartbeat(self) -> Duration { max(2ms, @latency * 10) }
+
+// All that a worker knows of the network, so that it can tell a slow answer from a lost one.
+pub data Timing {
+  heartbeat: Duration,
+  grid_round_trip: Duration,  // the longest that a grid and then an answer to it can take
+}
+
+pub fn Conditions.timing(self, experiment: Experiment) -> Timing {
+  Timing { heartbeat: @heartbeat(), grid_round_trip: @latency * 4 + grid_delay(experiment) }
+}
+
+fn grid_delay(experiment: Experiment) -> Duration {
+  experiment.spins() / spins_per_microsecond * 1us
+}
 
 spec fn Conditions.separates(self, now: Duration, a: WorkerId, b: WorkerId) -> Bool {
   any cut in @cuts {
@@ -87,5 +102,5 @@ fn Network.happens(edit self, chance: Percent) -> Bool { @rng.below(100) < chanc
 fn Network.delay(edit self, message: Message) -> Duration {
   travel = @conditions.latency + @rng.between(0, @conditions.latency.micros()) * 1us
   :grid(replica) = message else return travel
-  travel + replica.experiment.spins() / spins_per_microsecond * 1us
+  travel + grid_delay(replica.experiment)
 }

@@ -1,4 +1,3 @@
-import ./experiment { Experiment }
 import ./replica { Replica }
 import ./samples { small_experiment }
 

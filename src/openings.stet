@@ -41,6 +41,7 @@ fn Worker.join(edit self, opening: Frozen<Opening>) {
   self = Worker {
     id: @id,
     plan: @plan,
+    timing: @timing,
     opening,
     ledger: Ledger.new(opening.stage.experiment()),
     peers: @peers,

@@ -48,16 +48,16 @@ pub type Replica {
   pub readonly id: CopyId,
   pub readonly round: Size,  // the first round that it hasn't settled
   pub readonly rung: Rung,
-  grid: Grid,
-  reading: Reading?,  // none until it has swept in this round
+  grid: Frozen<Grid>,  // shared with its snapshots, until it sweeps
+  reading: Reading?,   // none until it has swept in this round
   pub readonly last_outcome: Outcome?,
 }
   claim @rung < @experiment.copies
   claim @id == undisturbed.holder(@experiment, @round, @rung)
   claim if @reading is some(reading) {
-    @grid == undisturbed.grid_after(@experiment, @round, @rung) and reading == @grid.reading()
+    @grid.value == undisturbed.grid_after(@experiment, @round, @rung) and reading == @grid.reading()
   } else {
-    @grid == undisturbed.grid_before(@experiment, @round, @rung)
+    @grid.value == undisturbed.grid_before(@experiment, @round, @rung)
   }
 
 pub fn Replica.new(experiment: Experiment, id: CopyId) -> Replica {
@@ -68,7 +68,15 @@ pub fn Replica.new(experiment: Experiment, id: CopyId) -> Replica {
     :random => Grid.random(experiment.side, experiment.seed_for(:first_grid, 0, id))
   }
 
-  Replica { experiment, id, round: 0, rung: id, grid, reading: none, last_outcome: none }
+  Replica {
+    experiment,
+    id,
+    round: 0,
+    rung: id,
+    grid: Frozen.of(grid),
+    reading: none,
+    last_outcome: none,
+  }
 }
 
 pub fn Replica.has_swept(self) -> Bool { @reading is not none }
@@ -86,7 +94,7 @@ pub fn Replica.sweep(edit self) {
   require not @has_swept()
 
   seed = @experiment.seed_for(:sweeps, @round, @rung)
-  @grid = @grid.swept(@experiment.temperature(@rung), @experiment.sweeps, seed)
+  @grid = Frozen.of(@grid.swept(@experiment.temperature(@rung), @experiment.sweeps, seed))
   @reading = @grid.reading()
 }
 

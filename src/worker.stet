@@ -18,6 +18,7 @@ import ./experiment { CopyId, Experiment, Rung }
 import ./fit { Fit }
 import ./ledger { Ledger, Round }
 import ./messages { Message, Opening, Status }
+import ./network { Timing }
 import ./peers { Peers }
 import ./placement { JobTime, Placement, Slots, WorkerId, rebalanced }
 import ./replica { Offer, Outcome, Replica }
@@ -55,6 +56,7 @@ pub type Action =
 pub type Worker {
   id: WorkerId,
   pub readonly plan: Plan,
+  timing: Timing,
   opening: Frozen<Opening>,     // of the stage that it's in
   pub readonly ledger: Ledger,  // of that stage
   peers: Peers,
@@ -64,6 +66,7 @@ pub type Worker {
   offers: Map<(Size, Rung), Offer> = Map(),  // by round and rung, until that round is complete
   early_rounds: Map<Size, Frozen<Round>> = Map(),  // by number, until the ledger reaches them
   early_grids: List<Frozen<Replica>> = [],  // likewise
+  handovers: Map<(WorkerId, CopyId), Duration> = Map(),  // how long each may still be under way
   round_at_last_beat: Size? = none,
   is_busy: Bool = false,
   actions: List<Action> = [],
@@ -72,7 +75,7 @@ pub type Worker {
   claim @ledger.experiment == @opening.stage.experiment()
   claim @peers.own_id == @id and @peers.count() == @plan.workers
 
-pub fn Worker.new(id: WorkerId, plan: Plan) -> Worker {
+pub fn Worker.new(id: WorkerId, plan: Plan, timing: Timing) -> Worker {
   claim result.plan == plan
 
   stage = Stage.first(plan.experiment, plan.fit)
@@ -81,6 +84,7 @@ pub fn Worker.new(id: WorkerId, plan: Plan) -> Worker {
   var worker = Worker {
     id,
     plan,
+    timing,
     opening: Frozen.of(Opening { stage, placement }),
     ledger: Ledger.new(experiment),
     peers: Peers.new(id, plan.workers),
@@ -177,13 +181,14 @@ fn Worker.receive(edit self, from: WorkerId, opening: Frozen<Opening>, message: 
       @send(from, :rounds(copy @ledger.rounds[first..]))
     }
     :grid(replica) => @keep(replica)
-    :want_grid(id) => if @replicas.has(id) { @send_grid(from, id) }
+    :want_grid(id) => @hand_over(from, id)
     :opened => {}
   }
 }
 
 fn Worker.beat(edit self, job_time: JobTime) {
   @peers.beat()
+  @age_handovers()
   if @peers.keeper() == @id { @rebalance() }
 
   stage = @stage().number

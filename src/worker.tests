@@ -2,12 +2,14 @@ import random
 import ./model { entries_of, plain_fit, plain_run }
 import ./samples { small_experiment }
 
+const timing = Timing { heartbeat: 2ms, grid_round_trip: 7ms }
+
 // Workers whose jobs and messages wait in one list, so that a test chooses what happens next.
 type Bench { workers: List<Worker>, pending: List<(WorkerId, Event)> }
 
 fn Bench.new(plan: Plan) -> Bench {
   Bench {
-    workers: List.filled_by(plan.workers, id => Worker.new(id, plan)),
+    workers: List.filled_by(plan.workers, id => Worker.new(id, plan, timing)),
     pending: List.filled_by(plan.workers, id => (id, Event.heartbeat(1))),
   }
 }
@@ -164,7 +166,7 @@ test "a worker records every round that it's told of, in any order and however o
   bench.run((_, _) => false)
   rounds = bench.workers[0].ledger.rounds
 
-  var rng = random.new(seed), listener = Worker.new(1, plan), told = Set<Int>()
+  var rng = random.new(seed), listener = Worker.new(1, plan, timing), told = Set<Int>()
   while told.size < rounds.size {
     first = rng.below(rounds.size)
     news = rounds[first..].first_items(rng.between(1, 3))
@@ -195,6 +197,19 @@ test "a host that's behind asks for the grid at each heartbeat, until one comes"
   expect bench.workers[1].replica(1).round == 0
   bench.beat(1)
   expect bench.workers[1].replica(1).round == 5
+}
+
+test "a grid is sent again once it must have been lost, and no sooner" {
+  plan = Plan { experiment: small_experiment(copies: 2), rounds: 5, workers: 2 }
+  var owner = Worker.new(0, plan, timing), sent_at = List<Int>()
+  for beat in 0..12 {
+    _ = owner.handle(:heartbeat(1))
+    actions = owner.handle(:received(1, copy owner.opening, :want_grid(0)))
+    if actions.any(action => action is :send(1, _, :grid(_))) { sent_at.push(beat) }
+  }
+
+  // Four heartbeats may pass in just over 6 ms, and five take more than the round trip.
+  expect sent_at == [0, 5, 10]
 }
 
 test "the copy that's furthest behind is swept first" {
