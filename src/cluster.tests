@@ -346,6 +346,14 @@ test "each stage opens within the slots, until the fit outgrows them" {
     == [[1, 1], [0, 1, 1], [0, 0, 1, 1, 1], [0, 0, 1, 1, 1]]
 }
 
+test "waiting for a slow worker that slots keep in use takes few messages besides heartbeats" {
+  experiment = Experiment { ..small_experiment(), side: 16, sweeps: 20, copies: 400 }
+  plan = Plan { experiment, rounds: 2, workers: 4, slots: 100 }
+  done = run(plan, Scenario { speed_changes: [SpeedChange { worker: 3, speed: 1 }] })
+  expect done.jobs == [200, 200, 200, 200] and done.time < 1030ms
+  expect done.traffic.sent < 12 * (1030 / 2) + 25 * 800
+}
+
 type FewSlots = Int where 1 <= it <= 3
 
 test "whatever goes wrong, slots change no fit or record, and a survivor finishes" (
