@@ -3,6 +3,7 @@ import ./experiment { Experiment, Start }
 import ./fit { Fit }
 import ./incidents { Outage }
 import ./model { entries_of, plain_fit, plain_run }
+import ./placement { Slots }
 import ./samples { FewCopies, SmallFit, small_experiment }
 
 type FewWorkers = Int where 1 <= it <= 5
@@ -352,6 +353,30 @@ test "waiting for a slow worker that slots keep in use takes few messages beside
   done = run(plan, Scenario { speed_changes: [SpeedChange { worker: 3, speed: 1 }] })
   expect done.jobs == [200, 200, 200, 200] and done.time < 1030ms
   expect done.traffic.sent < 12 * (1030 / 2) + 25 * 800
+}
+
+type ManyCopies = Int where 2 <= it <= 300
+
+test "however long a round lasts, each copy says little in it if nothing is lost" (
+  seed: u64,
+  copies: ManyCopies,
+  workers: FewWorkers,
+  has_slots: Bool,
+) {
+  // A job takes up to a heartbeat.
+  var rng = random.new(seed)
+  var scenario = Scenario {}
+  for worker in 0..workers {
+    scenario.speed_changes.push(SpeedChange { worker, speed: [1, 2, 10, 1000][rng.below(4)] })
+  }
+
+  experiment = Experiment { ..small_experiment(seed), side: 10, sweeps: 20, copies }
+  slots: Slots? = if has_slots { copies.ceil_div(workers) } else { none }
+  done = run(Plan { experiment, rounds: 2, workers, slots }, scenario)
+
+  // That leaves room for an offer and an outcome, each said a dozen times.
+  heartbeats = (done.time / scenario.network.heartbeat() + 1) * workers * (workers - 1)
+  expect done.traffic.sent - heartbeats <= 2 * copies * 24
 }
 
 type FewSlots = Int where 1 <= it <= 3
