@@ -60,8 +60,9 @@ the slots, and only the account's placements show it.
   worker separates nobody, and isn't in the account.
 - Heartbeats are 2 ms apart, or ten times the latency if that's longer. A worker that's silent for
   more than five is taken for down.
-- Workers repeat themselves once a round outlasts a heartbeat, even if nothing was lost. Quick
-  recovery matters more than the time that this costs with thousands of copies.
+- Workers repeat themselves at each heartbeat once a round outlasts one, even if nothing was lost.
+  But they hold off while any worker that seems to be up has more than four heartbeats of sweeps to
+  do for its open round, not counting one job.
 - Each copy's grid is backed up on the next worker every 32 rounds. A backup that the network loses
   isn't sent again. A grid takes a microsecond longer to arrive for each 100 spins.
 - A new host that's behind asks for a grid at each heartbeat. A worker that has answered doesn't

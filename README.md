@@ -109,7 +109,8 @@ Every worker follows the same rules, which are in src/worker.stet and its three 
 3. The keeper, who is the lowest-numbered worker that seems to be up, collects the outcomes. Once it
    has them all, it announces the round, which tells each copy where its next partner is.
 4. At each heartbeat, the keeper moves copies off workers that are silent or slow. If no round has
-   been completed since the last one, workers repeat what they've said in the open round.
+   been completed since the last one, workers repeat what they've said in the open round, unless
+   it's still waiting for a long queue of sweeps.
 5. A new host asks for the latest grid that anyone has, and replays the recorded rounds from there.
    The grid is sent again only if it hasn't come in the longest time that it could take.
 6. When a trial has ended, the keeper works out the next ladder and places its copies by speed.
@@ -197,7 +198,8 @@ placements that were made.
 - Reading the command line: the options' names and defaults, and what's refused.
 - That handovers and backups keep the repeated work small, and that a grid or a round that arrives
   out of order is still used.
-- That a move costs at most two grids if no message is lost.
+- That if no message is lost, a move costs at most two grids, and a copy sends few messages in a
+  round, however long it lasts. That recovery from lost messages stays quick.
 - That the cuts in the account are those that messages meet.
 
 Indexes and arithmetic that the compiler can't prove safe are checked as the program runs.

@@ -43,6 +43,16 @@ test "a lossy network costs time, and no work is done twice" {
   expect 25 <= 100 * done.traffic.lost / done.traffic.sent <= 35 and done.traffic.duplicated > 0
 }
 
+test "recovery from lost messages is quick, in short rounds and in long ones" {
+  // Without loss, the first takes just over a second, and the second 512 ms.
+  (copies, rounds, loss, limit) =
+    each((8, 1000, 10, 4500ms), (8, 1000, 50, 22s), (400, 10, 10, 530ms), (400, 10, 50, 650ms))
+
+  experiment = Experiment { ..small_experiment(), side: 16, sweeps: 20, copies }
+  done = run(Plan { experiment, rounds, workers: 4 }, Scenario { network: Conditions { loss } })
+  expect done.time < limit
+}
+
 fn placements(done: Run) -> List<List<WorkerId>> {
   done.log.filter_map(entry => if entry.news is :placed(placement) {
     placement.hosts

@@ -1,15 +1,26 @@
 // How a worker takes its copies through a round.
 part of worker
 
+// Repeats begin this many heartbeats before a round's sweeps can be over, so that what was lost is
+// mostly made good by then.
+const head_start = 4
+
 // The copy that's furthest behind goes first, since the open round may be waiting for it.
-fn Worker.next_job(self) -> Job? {
-  due = @hosted.filter_map(id => {
+fn Worker.next_job(self) -> Job? { @due_jobs().min_by(job => job.round) }
+
+fn Worker.due_jobs(self) -> List<Job> {
+  @hosted.filter_map(id => {
     replica = @replica(id)
     if replica.has_swept() or replica.round == @rounds() { return none }
     Job { stage: @stage().number, id, round: replica.round }
   })
+}
 
-  due.min_by(job => job.round)
+fn Worker.has_backlog(self, job_time: JobTime) -> Bool {
+  owed = @due_jobs().count(job => job.round <= @ledger.open_round())
+
+  // The job in hand may be about to end.
+  job_time * 1us * (owed - 1) > @timing.heartbeat * head_start
 }
 
 fn Worker.finish(edit self, job: Job) {

@@ -14,6 +14,7 @@ pub data Status {
   stage: Size,  // by its number
   open_round: Size,
   job_time: JobTime,
+  has_backlog: Bool,  // Its sweeps will keep its open round from ending for some time yet.
   placement: Placement,
   grid_rounds: List<Size>,  // how far its grid of each copy has got, or 0 if it has none
 }

@@ -122,6 +122,10 @@ pub fn Peers.candidates(self) -> List<Candidate>? {
   candidates
 }
 
+pub fn Peers.any_has_backlog(self, stage: Size) -> Bool {
+  @furthest_past(stage, 0, status => Int(status.has_backlog)) is not none
+}
+
 // Finds the worker that has got furthest in a stage by some measure, if that's further than `own`.
 pub fn Peers.furthest_past(self, stage: Size, own: Int, progress: fn(Status) -> Int) -> WorkerId? {
   var best = own, found: WorkerId? = none

@@ -5,6 +5,7 @@ fn Peers.tell(edit self, from: WorkerId, job_time: JobTime, open_round: Size = 0
     stage: 0,
     open_round,
     job_time,
+    has_backlog: false,
     placement: Placement.first(2, 1),
     grid_rounds: [0, 0],
   }

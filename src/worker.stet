@@ -198,6 +198,7 @@ fn Worker.beat(edit self, job_time: JobTime) {
     stage,
     open_round,
     job_time,
+    has_backlog: @has_backlog(job_time),
     placement: @placement,
     grid_rounds,
   }))
@@ -210,7 +211,9 @@ fn Worker.beat(edit self, job_time: JobTime) {
   }
 
   @ask_for_grids()
-  if @round_at_last_beat == open_round {
+
+  // A round that's waiting for somebody's sweeps hasn't stalled.
+  if @round_at_last_beat == open_round and not @peers.any_has_backlog(stage) {
     for id in copy @hosted { @repeat(id) }
   }
 
