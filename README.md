@@ -207,9 +207,12 @@ Indexes and arithmetic that the compiler can't prove safe are checked as the pro
 ## Size
 The default run takes a quarter of a second. The record stays in memory, so a million rounds of 8
 copies take about 460 MB. The time grows with the square of the workers, since all hear each other's
-heartbeats, and with the square of the copies on one worker. Ten rounds with 1,000 workers, or with
-5,000 copies, take about ten seconds. With 20,000 copies they take three or four minutes. Those 5,000
-take over half a minute if `--slots` keeps a very fast worker waiting for the others.
+heartbeats, and with the square of the copies on one worker. Ten rounds take about six seconds with
+1,000 workers, two with 5,000 copies and fifteen with 20,000.
+
+Simulated time spent waiting costs only its heartbeats. With `--speed 3=1`, and `--slots` of a
+quarter of the copies, ten rounds of 5,000 copies take five seconds. `--copies 400` takes about 15
+seconds that way, and 12 without the slots.
 
 A grid takes a byte for each spin, so `--side 4096 --sweeps 1 --rounds 5` takes 150 MB. It takes
 200 to 310 MB with a change of speed, a cut, a restart or `--loss 20`, and 520 MB with `--loss 50`.

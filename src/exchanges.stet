@@ -6,18 +6,13 @@ part of worker
 const head_start = 4
 
 // The copy that's furthest behind goes first, since the open round may be waiting for it.
-fn Worker.next_job(self) -> Job? { @due_jobs().min_by(job => job.round) }
-
-fn Worker.due_jobs(self) -> List<Job> {
-  @hosted.filter_map(id => {
-    replica = @replica(id)
-    if replica.has_swept() or replica.round == @rounds() { return none }
-    Job { stage: @stage().number, id, round: replica.round }
-  })
+fn Worker.next_job(self) -> Job? {
+  (round, id) = try @due.map(id => (@grid_rounds[id], id)).min()
+  Job { stage: @stage().number, id, round }
 }
 
 fn Worker.has_backlog(self, job_time: JobTime) -> Bool {
-  owed = @due_jobs().count(job => job.round <= @ledger.open_round())
+  owed = @due.count(id => @grid_rounds[id] <= @ledger.open_round())
 
   // The job in hand may be about to end.
   job_time * 1us * (owed - 1) > @timing.heartbeat * head_start
@@ -29,6 +24,7 @@ fn Worker.finish(edit self, job: Job) {
   // A later stage or a later grid may have come meanwhile.
   if job.stage != @stage().number or @replica(job.id).round != job.round { return }
   @replica(job.id).sweep()
+  @track(job.id)
   @negotiate(job.id)
 }
 
@@ -38,6 +34,7 @@ fn Worker.negotiate(edit self, id: CopyId) {
   offer = @replica(id).offer() else return
   if offer.round < @ledger.open_round() {
     _ = @replica(id).settle(@ledger.offer(offer.round, offer.partner()))
+    @track(id)
   } else if offer.round == @ledger.open_round() {
     @send_offer(offer)
     @settle_if_offered(id)
@@ -75,6 +72,7 @@ fn Worker.settle_if_offered(edit self, id: CopyId) {
   if own.round != @ledger.open_round() { return }
   offer = @offers.get((own.round, own.partner())) else return
   outcome = @replica(id).settle(offer)
+  @track(id)
   @send(@peers.keeper(), :outcome(Frozen.of(outcome)))
   @back_up_if_due(id)
 }

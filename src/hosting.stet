@@ -10,6 +10,17 @@ fn Worker.replica(self, id: CopyId) -> edit Replica {
   @replicas.get(id) else panic("a worker has a grid for each copy that it hosts")
 }
 
+// This follows every change to a grid. A heartbeat then needn't look up each copy, which matters
+// since a round with a slow worker in it can last for thousands of them.
+fn Worker.track(edit self, id: CopyId) {
+  @grid_rounds[id] = @replica(id).round
+  if @host(id) == @id and not @replica(id).has_swept() and @replica(id).round != @rounds() {
+    @due.add(id)
+  } else {
+    @due.swap_remove(id)
+  }
+}
+
 spec fn Worker.is_placed_fairly(self) -> Bool { @peers.is_fair(@placement.hosts, @plan.slots) }
 
 fn Worker.rebalance(edit self) {
@@ -38,16 +49,18 @@ fn Worker.adopt(edit self, newer: Placement) {
 // somebody sends a later grid.
 fn Worker.take_up_copies(edit self) {
   @hosted.clear()
-  for id, host in @placement.hosts {
+  @due.clear()
+  for id, host in copy @placement.hosts {
     if host != @id { continue }
     @hosted.push(id)
     if not @replicas.has(id) { @replicas[id] = Replica.new(@ledger.experiment, id) }
+    @track(id)
   }
 }
 
 fn Worker.ask_for_grids(edit self) {
   for id in copy @hosted {
-    round = @replica(id).round
+    round = @grid_rounds[id]
     if round >= @ledger.open_round() { continue }
     if @peers.furthest_past(@stage().number, round, peer => peer.grid_rounds[id]) is some(owner) {
       @send(owner, :want_grid(id))
@@ -87,5 +100,6 @@ fn Worker.keep(edit self, replica: Frozen<Replica>) {
   if replica.round > @ledger.open_round() + 1 { return @early_grids.push(replica) }
 
   @replicas[replica.id] = replica.value
+  @track(replica.id)
   if @host(replica.id) == @id { @repeat(replica.id) }
 }

@@ -46,6 +46,7 @@ fn Worker.join(edit self, opening: Frozen<Opening>) {
     ledger: Ledger.new(opening.stage.experiment()),
     peers: @peers,
     placement: opening.placement,
+    grid_rounds: List.filled(opening.stage.experiment().copies, 0),
     is_busy: @is_busy,
     actions: @actions,
   }

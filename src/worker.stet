@@ -63,6 +63,8 @@ pub type Worker {
   placement: Placement,
   hosted: List<CopyId> = [],
   replicas: Map<CopyId, Replica> = Map(),  // also backups, and those that it used to host
+  grid_rounds: List<Size>,  // as in its status
+  due: Set<CopyId> = Set(),  // the hosted copies that are ready to sweep
   offers: Map<(Size, Rung), Offer> = Map(),  // by round and rung, until that round is complete
   early_rounds: Map<Size, Frozen<Round>> = Map(),  // by number, until the ledger reaches them
   early_grids: List<Frozen<Replica>> = [],  // likewise
@@ -89,6 +91,7 @@ pub fn Worker.new(id: WorkerId, plan: Plan, timing: Timing) -> Worker {
     ledger: Ledger.new(experiment),
     peers: Peers.new(id, plan.workers),
     placement,
+    grid_rounds: List.filled(experiment.copies, 0),
   }
 
   worker.take_up_copies()
@@ -193,14 +196,13 @@ fn Worker.beat(edit self, job_time: JobTime) {
 
   stage = @stage().number
   open_round = @ledger.open_round()
-  grid_rounds = List.filled_by(@ledger.experiment.copies, id => @replicas.get(id)?.round else 0)
   status = Message.status(Frozen.of(Status {
     stage,
     open_round,
     job_time,
     has_backlog: @has_backlog(job_time),
     placement: @placement,
-    grid_rounds,
+    grid_rounds: @grid_rounds,
   }))
 
   @send(@id, status)

@@ -23,6 +23,16 @@ fn Bench.step(edit self, index: Size) {
       :log(_) | :ended(_) => {}
     }
   }
+
+  @workers[id].expect_tracked()
+}
+
+// What a worker has noted of its grids is what a look at each of them would find.
+fn Worker.expect_tracked(self) {
+  expect @grid_rounds
+    == List.filled_by(@ledger.experiment.copies, id => @replicas.get(id)?.round else 0)
+  expect @due
+    == Set.of(@hosted.filter(id => not @replica(id).has_swept() and @replica(id).round < @rounds()))
 }
 
 // Runs until nothing is left but the events that `is_held` picks.
@@ -186,6 +196,7 @@ test "a host that's behind asks for the grid at each heartbeat, until one comes"
   bench.beat(2)
   bench.workers[0].replicas[1] = bench.workers[1].replica(1)
   bench.workers[1].replicas[1] = Replica.new(plan.experiment, 1)
+  for edit worker in bench.workers { worker.track(1) }
 
   // Its first requests are lost. Its job never ends, so it can't catch up by replaying.
   for _ in 0..2 {
