@@ -62,7 +62,8 @@ the slots, and only the account's placements show it.
   more than five is taken for down.
 - Workers repeat themselves at each heartbeat once a round outlasts one, even if nothing was lost.
   But they hold off while any worker that seems to be up has more than four heartbeats of sweeps to
-  do for its open round, not counting one job.
+  do for its open round, not counting one job. Meanwhile the keeper pings a worker that has missed a
+  heartbeat, and the others ping the keeper if it has, so that loss alone seldom moves copies.
 - Each copy's grid is backed up on the next worker every 32 rounds. A backup that the network loses
   isn't sent again. A grid takes a microsecond longer to arrive for each 100 spins.
 - A new host that's behind asks for a grid at each heartbeat. A worker that has answered doesn't

@@ -365,6 +365,18 @@ test "waiting for a slow worker that slots keep in use takes few messages beside
   expect done.traffic.sent < 12 * (1030 / 2) + 25 * 800
 }
 
+test "workers that wait quietly aren't taken for down when heartbeats are lost" {
+  experiment = Experiment { ..small_experiment(), side: 16, sweeps: 20, copies: 400 }
+  scenario = Scenario {
+    network: Conditions { seed: each(1, 2, 3), loss: each(30, 50) },
+    speed_changes: [SpeedChange { worker: 3, speed: 1 }],
+  }
+
+  // The sweeps take 512 ms.
+  done = run(Plan { experiment, rounds: 1, workers: 4, slots: 100 }, scenario)
+  expect placements(done) == [] and done.time < 560ms
+}
+
 type ManyCopies = Int where 2 <= it <= 300
 
 test "however long a round lasts, each copy says little in it if nothing is lost" (

@@ -27,4 +27,6 @@ pub type Message =
   | want_rounds(first: Size)
   | grid(Frozen<Replica>)  // as a backup, or for a new host
   | want_grid(CopyId)
+  | ping  // to a worker whose heartbeat is overdue
+  | pong
   | opened  // from the keeper, so that the others hear of a new stage at once

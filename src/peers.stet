@@ -71,6 +71,16 @@ fn Peers.seems_up(self, id: WorkerId) -> Bool {
   id == @own_id or @peers[id].silent_beats <= patience
 }
 
+// The others that have missed a heartbeat, though they still seem to be up.
+pub fn Peers.overdue(self) -> List<WorkerId> {
+  var found = List<WorkerId>()
+  for id, peer in @peers {
+    if id != @own_id and 1 < peer.silent_beats <= patience { found.push(id) }
+  }
+
+  found
+}
+
 // The lowest-numbered worker that seems to be up.
 pub fn Peers.keeper(self) -> WorkerId {
   claim if @own_id < @peers.size { @is_taken_for_up(result) }

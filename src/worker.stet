@@ -24,6 +24,9 @@ import ./placement { JobTime, Placement, Slots, WorkerId, rebalanced }
 import ./replica { Offer, Outcome, Replica }
 import ./stage { Stage }
 
+// Enough that an answer nearly always comes in time, even if half of all messages are lost.
+const pings_per_beat = 8
+
 pub type WorkerCount = Int where 1 <= it <= 1_000_000
 pub type RoundCount = Int where it >= 1
 
@@ -185,7 +188,8 @@ fn Worker.receive(edit self, from: WorkerId, opening: Frozen<Opening>, message: 
     }
     :grid(replica) => @keep(replica)
     :want_grid(id) => @hand_over(from, id)
-    :opened => {}
+    :ping => @send(from, :pong)
+    :pong | :opened => {}
   }
 }
 
@@ -215,11 +219,23 @@ fn Worker.beat(edit self, job_time: JobTime) {
   @ask_for_grids()
 
   // A round that's waiting for somebody's sweeps hasn't stalled.
-  if @round_at_last_beat == open_round and not @peers.any_has_backlog(stage) {
+  if @peers.any_has_backlog(stage) {
+    @ping_overdue()
+  } else if @round_at_last_beat == open_round {
     for id in copy @hosted { @repeat(id) }
   }
 
   @round_at_last_beat = open_round
+}
+
+// With no repeats going round, a few lost heartbeats would be enough to move copies. So the keeper
+// checks on the others, and they check on it.
+fn Worker.ping_overdue(edit self) {
+  keeper = @peers.keeper()
+  for id in @peers.overdue() {
+    if keeper != @id and keeper != id { continue }
+    for _ in 0..pings_per_beat { @send(id, :ping) }
+  }
 }
 
 // A worker talks to itself by messages too, so a partner on the same worker is no special case.
