@@ -715,3 +715,43 @@ test "moving three large grids sends each once or twice" with scenarios {
     expect [3, 4, 5, 6].any(count => last == "Grids sent: {count}, as backups or to new hosts")
   })
 }
+
+test "with --csv, standard error says that a fit fell short" with scenarios {
+  study = "--side 8 --copies 3 --sweeps 2 --rounds 3 --fit 60 --trial-rounds 40 --max-copies 4"
+  with_tool(() => {
+    result = run_command("{study} --csv")
+    expect result.exit_code == 0
+    expect result.stdout == """
+      round,rung,temperature,copy,energy,magnetization,next_rung
+      0,0,1.800000,0,-128,64,0
+      0,1,2.324000,1,-88,52,1
+      0,2,2.662000,2,-100,52,3
+      0,3,3.000000,3,-76,44,2
+      1,0,1.800000,0,-120,62,0
+      1,1,2.324000,1,-104,56,2
+      1,2,2.662000,3,-96,54,1
+      1,3,3.000000,2,-88,52,3
+      2,0,1.800000,0,-128,64,0
+      2,1,2.324000,3,-112,60,1
+      2,2,2.662000,1,-60,36,3
+      2,3,3.000000,2,-80,50,2
+
+      """
+
+    expect result.stderr.lines()[..3] == [
+      "Fit fell short in 2 trials: --temperatures 1.800,2.324,2.662,3.000",
+      "Too few rounds to tell whether the rungs have settled.",
+      "",
+    ]
+  })
+}
+
+test "with --csv, standard error names the rungs that rarely swap" with scenarios {
+  with_tool(() => {
+    result = run_command("--temperatures 1.5,2.269,4 --sweeps 2 --rounds 30 --csv")
+    expect result.exit_code == 0 and result.stdout.lines().size == 91
+    expect result.stdout.ends_with("\n29,1,2.269000,1,-360,188,1\n29,2,4.000000,2,-152,-18,2\n")
+    expect result.stderr.lines()
+      .has("Rungs that rarely swap up: 0, 1. Add temperatures, or use --fit.")
+  })
+}
