@@ -755,3 +755,37 @@ test "with --csv, standard error names the rungs that rarely swap" with scenario
       .has("Rungs that rarely swap up: 0, 1. Add temperatures, or use --fit.")
   })
 }
+
+// The lines below the heading that aren't part of a table. So a new kind of warning is one too.
+fn remarks_in(stdout: Str) -> Text {
+  var found = ""
+  for line in stdout.lines()[1..] {
+    is_in_table = ["Measurements", "Journeys", "rung", "copy", " "].any(s => line.starts_with(s))
+    if not is_in_table and not line.is_empty() { found.add("{line}\n") }
+  }
+
+  found
+}
+
+type FewRounds = Int where 1 <= it <= 50
+
+test "--csv moves all that's said beside the tables to standard error, and hides none of it" (
+  seed: u64,
+  copies: FewCopies,
+  rounds: FewRounds,
+  warmup: u8?,
+  wanted: SmallFit?,
+) with scenarios {
+  var study = "--seed {seed} --side 6 --sweeps 1 --start random --coldest 1 --hottest 4"
+  study.add(" --copies {copies} --rounds {rounds}")
+  if warmup is some(drawn) { study.add(" --warmup {Int(drawn) % rounds}") }
+  if wanted is some(fit) {
+    study.add(" --fit {fit.goal} --trial-rounds {fit.trial_rounds} --max-copies {fit.max_copies}")
+  }
+
+  with_tool(() => {
+    tables = run_command(study)
+    expect tables.exit_code == 0 and tables.stderr.starts_with("\n")
+    expect run_command("{study} --csv").stderr == remarks_in(tables.stdout) + tables.stderr
+  })
+}
