@@ -27,6 +27,8 @@ the slots, and only the account's placements show it.
 11. A fit adds rungs only midway between weak neighbors, and none beyond `--max-copies`.
 12. No worker is given more copies than `--slots` while another that seems to be up has room. If all
     are full, the extra copies are spread evenly, and the odd ones go to the fastest.
+13. `--csv` hides no warning. The lines about the fit, settling and rare swaps go to standard error
+    with it, and to standard output alone without it.
 
 ## Other rules
 - The magnet is the square Ising model with wrapped edges, a coupling of 1 and no field.
@@ -52,6 +54,7 @@ the slots, and only the account's placements show it.
 - Nothing survives a crash: a worker has no disk, and no worker is special. If all of them are down
   at once, the first one back starts from the seed, and from the first trial. A message that was on
   its way still arrives, and may tell it of a later trial or of the real run.
+- If the results can't be written, standard error says only that, with no warnings or account.
 - If every worker crashes for good, no results are printed, not even those of completed rounds.
 - A worker whose crashes overlap is down until the last one ends. Its speed outlives a crash, and a
   change of speed applies from its next job.

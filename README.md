@@ -24,6 +24,9 @@ Standard error has an account of the workers, in simulated time:
       150.000 ms  worker 0 crashes
       160.000 ms  worker 1 places the copies on workers 3 3 3 3 1 1 2 3
 
+With `--csv`, standard output has the CSV alone. The lines about a fit, settling and rare swaps,
+which are described below, then go to standard error, before the account.
+
 `--help` lists the options. The exit code is 1 if every worker crashes for good before the end,
 2 for a wrong option, 3 if the results couldn't be written, and 102 if it's refused memory.
 
@@ -40,9 +43,8 @@ right below the measurements:
     Rungs that have not settled: 0, 1, 4. Try more --rounds or --sweeps.
 
 With fewer than 20 rounds after the warm-up, that line says that they are too few to tell. The exit
-code is still 0, and `--csv` has no such line. **A rung that isn't named may still be wrong,** as
-when it's stuck in the same way in both halves, **and a noisy one may be named** though it has
-settled.
+code is still 0. **A rung that isn't named may still be wrong,** as when it's stuck in the same way
+in both halves, **and a noisy one may be named** though it has settled.
 
 ## Choosing the ladder
 Copies can't travel past neighbors that rarely swap, as happens near the transition on a large grid.
@@ -82,8 +84,8 @@ place of the fit and the first ladder.
 5. Once a trial adds nothing, the real run starts afresh on its ladder. If that trial had a weak
    pair, the line begins `Fit fell short in`, and the exit code is still 0.
 
-Trials are in no table or CSV, and `--csv` has neither that line nor the warning. The account tells
-when each trial first ends, and its totals include the trials.
+Trials are in no table or CSV. The account tells when each trial first ends, and its totals include
+the trials.
 
 ## Sharing the machines
 A fast worker may take every copy. `--slots N`, from 1 to 1,000,000, gives each worker room for N.
@@ -194,7 +196,8 @@ placements that were made.
   magnetization, and the chance of an uphill swap with the Metropolis rule.
 - The text. Every cell of the two tables, and the lines about settling and swaps, is compared with
   one worked out from the textbook run. The heading, the line about the fit, the CSV and the account
-  are compared with examples.
+  are compared with examples. With `--csv`, standard error has every line that would be beside the
+  tables.
 - Reading the command line: the options' names and defaults, and what's refused.
 - That handovers and backups keep the repeated work small, and that a grid or a round that arrives
   out of order is still used.

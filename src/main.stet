@@ -35,6 +35,6 @@ fn main() -> u8 {
     return io.report(3, "tempering: the results are incomplete: {e}")
   }
 
-  io.print_error("\n" + account(run))
+  io.print_error(output.left_out(options, run.stage.fitted(), run.ledger) + "\n" + account(run))
   0
 }

@@ -27,11 +27,12 @@ pub fn fit_line(fitted: Fitted?) -> Text {
 
 // Each has a blank line before it.
 pub fn tables(ledger: Ledger, warmup: Int) -> Text {
-  measured = measurement_table(ledger, warmup)
-    + settling_warning(ledger, warmup)
-    + swap_warning(ledger, warmup)
+  "\n{measurement_table(ledger, warmup)}{warnings(ledger, warmup)}\n{journey_table(ledger)}"
+}
 
-  "\n{measured}\n{journey_table(ledger)}"
+// A line for each reason to doubt the measurements.
+pub fn warnings(ledger: Ledger, warmup: Int) -> Text {
+  settling_warning(ledger, warmup) + swap_warning(ledger, warmup)
 }
 
 fn measurement_table(ledger: Ledger, warmup: Int) -> Text {
