@@ -789,3 +789,81 @@ test "--csv moves all that's said beside the tables to standard error, and hides
     expect run_command("{study} --csv").stderr == remarks_in(tables.stdout) + tables.stderr
   })
 }
+
+test "a cut that takes a worker beyond its slots is flagged" with scenarios {
+  with_tool(() => {
+    command = "--rounds 100 --slots 2 --speed 3=1000 --cut 3@10ms..100ms"
+    result = run_command(command)
+    expect result.exit_code == 0
+    expect result.stdout == """
+      8 copies of a 16 x 16 grid, 100 rounds of 20 sweeps, seed 1, ordered start
+
+      Measurements per spin, after 10 rounds of warm-up
+      rung  temperature   energy  magnetization  heat capacity  susceptibility  swaps up
+         0       1.8000  -1.8589         0.9560         0.4824          0.1122       40%
+         1       1.9363  -1.7668         0.9224         0.5432          0.2098       56%
+         2       2.0828  -1.6807         0.8832         0.8468          0.5283       40%
+         3       2.2405  -1.5146         0.7682         1.5557          2.6386       31%
+         4       2.4101  -1.2333         0.4715         1.4384          6.5433       44%
+         5       2.5926  -1.0148         0.2895         0.7725          3.3627       53%
+         6       2.7889  -0.9233         0.2168         0.5528          2.2939       64%
+         7       3.0000  -0.8040         0.1682         0.3491          1.1944         -
+
+      Journeys, from ▁ (coldest) to █ (hottest)
+      copy  last rung  swaps  round trips  rung over time
+         0          5     49            0  ▁▁▂▁▁▂▂▃▂▃▄▄▅▄▄▄▆▄▅▇█▆▇█▇▅▆▅▅▆█▇▅▄▃▄▄▃▅▇███▇▅▆█▆
+         1          3     34            0  ▂▂▁▃▂▁▁▁▁▂▁▁▁▂▃▃▂▃▂▂▂▁▁▁▂▂▂▃▂▄▄▃▂▃▄▃▂▂▁▃▁▁▂▁▂▂▃▄
+         2          7     43            0  ▃▅▅▄▄▄▃▄▄▅▃▂▃▁▁▂▁▁▃▃▅▇█▇█▇▅▆▆▅▅▆█▆▆▆▅▇▇▆▆▆▇█▇▇▆█
+         3          0     37            0  ▄▃▃▅▅▇█▆▇▆▅▅▄▅▅▅▄▅▇▆▆▄▄▂▁▁▁▁▁▁▁▂▃▂▂▁▁▁▂▁▂▃▁▂▁▁▂▁
+         4          6     44            0  ▅▄▄▂▃▃▄▂▃▁▂▃▂▃▂▁▃▂▁▁▁▃▂▃▃▄▄▄▃▂▃▄▇██▇████▇▇▆▆██▇▇
+         5          4     37            0  ▆▇▇█▇▆▅▅▅▄▆▇▆▆▆█▇███▇█▆▆▅▆▇█▇█▇█▆▇▇█▇▆▄▄▅▅▅▅▆▅▅▅
+         6          2     40            0  ▇██▇██▆▇▆█▇▆██▇▆▅▆▄▅▄▅▅▅▆██▇█▇▆▅▄▅▅▅▆▅▆▅▄▄▄▃▃▄▄▃
+         7          1     42            0  █▆▆▆▆▅▇██▇██▇▇█▇█▇▆▄▃▂▃▄▄▃▃▂▄▃▂▁▁▁▁▂▃▄▃▂▃▂▃▄▄▃▁▂
+
+      """
+
+    expect result.stderr.lines().last()
+      == "Went beyond --slots 2: up to 8 copies were placed on one worker."
+  })
+}
+
+test "so is a fit that outgrows the slots" with scenarios {
+  with_tool(() => {
+    command = "--side 12 --copies 3 --coldest 1.5 --hottest 3.5 --sweeps 3 --rounds 30 "
+      + "--fit 25 --workers 3 --slots 1"
+    result = run_command(command)
+    expect result.exit_code == 0
+    expect result.stdout == """
+      8 copies of a 12 x 12 grid, 30 rounds of 3 sweeps, seed 1, ordered start
+      Fitted in 4 trials: --temperatures 1.500,1.895,2.093,2.291,2.442,2.593,2.895,3.500
+
+      Measurements per spin, after 3 rounds of warm-up
+      rung  temperature   energy  magnetization  heat capacity  susceptibility  swaps up
+         0       1.5000  -1.9609         0.9897         0.1326          0.0159        8%
+         1       1.8950  -1.7942         0.9295         0.6034          0.2084       50%
+         2       2.0930  -1.6872         0.8807         0.7902          0.4751       31%
+         3       2.2910  -1.3940         0.6507         1.3220          3.9587       57%
+         4       2.4420  -1.2088         0.5478         1.3572          3.1347       85%
+         5       2.5930  -1.1327         0.4259         1.0409          4.5358       36%
+         6       2.8950  -0.8899         0.3107         0.4011          1.7748       31%
+         7       3.5000  -0.6512         0.1240         0.1897          0.4450         -
+      Rungs that have not settled: 2. Try more --rounds or --sweeps.
+      Rungs that rarely swap up: 0. Add temperatures, or use --fit.
+
+      Journeys, from ▁ (coldest) to █ (hottest)
+      copy  last rung  swaps  round trips  rung over time
+         0          7     13            0  ▁▁▁▁▁▂▂▂▂▂▃▃▂▂▂▂▃▄▅▆▆▅▄▄▅▆▇████
+         1          6     13            0  ▂▂▃▄▄▃▃▃▃▃▂▂▃▃▃▃▂▂▃▃▂▂▂▂▂▂▃▄▅▆▇
+         2          0      2            0  ▃▃▂▂▂▁▁▁▁▁▁▁▁▁▁▁▁▁▁▁▁▁▁▁▁▁▁▁▁▁▁
+         3          3     14            0  ▄▄▅▅▅▆▇▇▆▅▄▄▅▆▇▇▇▇▇██▇▇▇▇▇▆▅▄▄▄
+         4          4     14            0  ▅▆▆▆▆▅▅▅▅▆▆▅▄▄▅▆▆▅▄▄▅▆▆▆▆▅▅▆▆▅▅
+         5          1     14            0  ▆▅▄▃▃▄▄▄▄▄▅▆▆▅▄▄▄▃▂▂▃▃▃▃▃▄▄▃▃▃▂
+         6          2     14            0  ▇████▇▆▆▇▇▇▇▇▇▆▅▅▆▆▅▄▄▅▅▄▃▂▂▂▂▃
+         7          5      6            0  █▇▇▇▇██████████████▇▇██████▇▇▇▆
+
+      """
+
+    expect result.stderr.lines().last()
+      == "Went beyond --slots 1: up to 3 copies were placed on one worker."
+  })
+}
