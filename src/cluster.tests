@@ -438,6 +438,25 @@ test "while enough workers stay up and in touch, none is given more than its slo
   }
 }
 
+test "the log has every placement that any worker goes by, but for the first deal" (
+  seed: u64,
+  copies: FewCopies,
+  workers: FewWorkers,
+  small: SmallFit?,
+) {
+  fit = small.map(wanted => wanted.fit())
+  plan = Plan { experiment: small_experiment(seed, copies), rounds: 40, workers, fit }
+  var cluster = Cluster.new(plan, random_scenario(seed, workers))
+  while cluster.timeline.next() is some((id, happening)) and cluster.timeline.now < 90ms {
+    cluster.apply(id, happening)
+    worker = cluster.machines[id].worker else continue
+    is_first_deal = worker.stage().number == 0
+      and worker.placement == Placement.first(worker.ledger.experiment.copies, workers)
+
+    expect is_first_deal or cluster.log.any(entry => entry.news == :placed(worker.placement))
+  }
+}
+
 // The tests above would pass if no fault ever happened. Those below look at the faults themselves.
 
 test "a duplicated message reaches its worker twice" {

@@ -1,4 +1,5 @@
 // These tests run the real main on a simulated machine.
+import random
 import server/scenarios { CommandResult, run_command }
 import ./cluster { Scenario }
 import ./incidents { Outage, SpeedChange }
@@ -865,5 +866,46 @@ test "so is a fit that outgrows the slots" with scenarios {
 
     expect result.stderr.lines().last()
       == "Went beyond --slots 1: up to 3 copies were placed on one worker."
+  })
+}
+
+// The most copies that any line of the account gives one worker.
+fn most_placed(stderr: Str) -> Int {
+  var most = 0
+  for line in stderr.lines() {
+    hosts = (line.cut_text("places the copies on workers ").1 else continue).words().list()
+    for host in hosts { most = max(most, hosts.count(other => other == host)) }
+  }
+
+  most
+}
+
+type SpareSlots = Int where 0 <= it <= 2
+
+test "the account ends with the line about slots just when a placement went beyond them" (
+  seed: u64,
+  copies: FewCopies,
+  spare: SpareSlots,
+  wanted: SmallFit?,
+) with scenarios {
+  var rng = random.new(seed), study = "--side 4 --sweeps 1 --copies {copies} --rounds 120"
+  if wanted is some(fit) {
+    study.add(" --fit {fit.goal} --trial-rounds {fit.trial_rounds} --max-copies {fit.max_copies}")
+  }
+
+  for _ in 0..rng.below(4) {
+    from = rng.below(20)
+    outage = "{rng.below(4)},{rng.below(4)}@{from}ms..{from + rng.between(1, 30)}ms"
+    study.add(" {["--crash", "--cut"][rng.below(2)]} {outage}")
+  }
+
+  study.add(" --loss {[0, 0, 60][rng.below(3)]} --speed {rng.below(4)}={rng.between(1, 20)}")
+  slots = copies.ceil_div(4) + spare
+  with_tool(() => {
+    told = run_command("{study} --slots {slots}").stderr
+    most = most_placed(told)
+    line = "Went beyond --slots {slots}: up to {most} copies were placed on one worker.\n"
+    expect told.count("beyond") == Int(most > slots) and told.ends_with(line) == (most > slots)
+    expect not run_command(study).stderr.contains("beyond")
   })
 }

@@ -63,7 +63,7 @@ pub type Worker {
   opening: Frozen<Opening>,     // of the stage that it's in
   pub readonly ledger: Ledger,  // of that stage
   peers: Peers,
-  placement: Placement,
+  pub readonly placement: Placement,
   hosted: List<CopyId> = [],
   replicas: Map<CopyId, Replica> = Map(),  // also backups, and those that it used to host
   grid_rounds: List<Size>,  // as in its status
