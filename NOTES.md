@@ -1,12 +1,5 @@
 # Notes
 
-## Open question
-**May a worker go beyond `--slots` when nobody has room?** The ticket doesn't say. It happens when
-crashes or cuts leave too few workers, or a fit adds more copies than `--workers` times N. Waiting
-or giving up would break rule 4, and a shorter ladder would break rule 3. So for now the run goes
-on, and the extra copies are shared out as rule 12 says. Its time is then not that of a run within
-the slots, and only the account's placements show it.
-
 ## Rules that must always hold
 1. In every completed round, a trial's too, each temperature belongs to exactly one copy.
 2. Both partners reach the same swap decision, from their integer energies and the shared seed.
@@ -29,6 +22,7 @@ the slots, and only the account's placements show it.
     are full, the extra copies are spread evenly, and the odd ones go to the fastest.
 13. `--csv` hides no warning. The lines about the fit, settling and rare swaps go to standard error
     with it, and to standard output alone without it.
+14. The account says that a run went beyond its slots exactly when one of its placements did.
 
 ## Other rules
 - The magnet is the square Ising model with wrapped edges, a coupling of 1 and no field.

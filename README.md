@@ -101,7 +101,12 @@ Backups, and grids left over from copies that have moved, take no slots. Asking 
 **If all the workers that seem to be up are full, they go beyond their slots,** so that the run
 still finishes. That happens when crashes, cuts or lost heartbeats leave too few, or when a fit adds
 too many rungs, which `--max-copies` can prevent. The extra copies are spread evenly, with the odd
-ones on the fastest, and move off when there's room again. The placements in the account show it.
+ones on the fastest, and move off when there's room again. The time is then not that of a run
+within the slots, so the account ends with a warning, and the exit code stays as it was:
+
+    Went beyond --slots 2: up to 8 copies were placed on one worker.
+
+That's the most that any one placement gave one worker, in a trial or the real run, however briefly.
 
 ## How it works
 Every worker follows the same rules, which are in src/worker.stet and its three parts.
@@ -153,6 +158,9 @@ options once those have been read, and say nothing of a run that panics or never
 - **The warning about swaps** picks just the rungs whose swaps are under a tenth of their offers, in
   rising order, and none unless 20 rounds follow the warm-up. Counting those and printing the line
   are only tested.
+- **Going beyond the slots** is found just when a placement in the account gives a worker more than
+  its slots, and the number found is the most that any of them gives one worker. That the account
+  has every placement, and printing the line, are only tested.
 - **A grid in a message** is shared and not copied, so it takes at most 1,000 more bytes, whatever
   its side. How many grids are sent is only tested, and a whole run's memory is measured by hand.
 - **Options.** The simulation is started with the experiment, the fit, the slots and the faults that

@@ -1,10 +1,11 @@
 // How the run went for the workers, as text.
-import ./cluster { News, Run }
+import ./cluster { LogEntry, News, Run }
+import ./placement { Slots, WorkerId }
 
 // The simulated clock stops here, and things go on happening in order.
 const end_of_time = Duration.from_seconds(Int.max_value())
 
-pub fn account(run: Run) -> Text {
+pub fn account(run: Run, slots: Slots?) -> Text {
   var lines = run.log.map(entry => {
     "{time_text(entry.at).pad_start(12)}  worker {entry.worker} {describe(entry.news)}"
   })
@@ -19,7 +20,38 @@ pub fn account(run: Run) -> Text {
   lines.push("Jobs by worker: {spaced(run.jobs)} ({run.jobs.sum() - needed} done again)")
   lines.push("Messages: {traffic.sent} sent, {traffic.lost} lost, {traffic.duplicated} duplicated")
   lines.push("Grids sent: {traffic.grids}, as backups or to new hosts")
+  if slots_line(run.log, slots) is some(line) { lines.push(line) }
   lines.join("\n")
+}
+
+fn slots_line(log: [LogEntry], slots: Slots?) -> Text? {
+  limit = try slots
+  most = try most_beyond(log, limit)
+  "Went beyond --slots {limit}: up to {most} copies were placed on one worker."
+}
+
+// The most copies that a placement gave one worker, or none if all of them kept to the slots. The
+// first deal isn't in the log, but the options make sure that it fits.
+fn most_beyond(log: [LogEntry], slots: Slots) -> Int? {
+  claim every entry in log {
+    if entry.news is :placed(placement) {
+      every worker: WorkerId { placement.copies_on(worker) <= (result else slots) }
+    }
+  }
+
+  claim if result is some(most) {
+    most > slots and any entry in log {
+      entry.news is :placed(placement)
+        and any worker in placement.hosts { placement.copies_on(worker) == most }
+    }
+  }
+
+  var most = 0
+  for entry in log {
+    if entry.news is :placed(placement) { most = max(most, placement.most_on_one_worker()) }
+  }
+
+  if most > slots { most } else { none }
 }
 
 fn describe(news: News) -> Text {

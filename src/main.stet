@@ -35,6 +35,7 @@ fn main() -> u8 {
     return io.report(3, "tempering: the results are incomplete: {e}")
   }
 
-  io.print_error(output.left_out(options, run.stage.fitted(), run.ledger) + "\n" + account(run))
+  remarks = output.left_out(options, run.stage.fitted(), run.ledger)
+  io.print_error("{remarks}\n{account(run, options.slots)}")
   0
 }

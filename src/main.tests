@@ -197,7 +197,7 @@ test "the command runs the very faults that it was given" with scenarios {
   network = "--network-seed 9 --latency 150us --loss 7 --duplicates 40 --cut 2@30ms"
   with_tool(() => {
     told = run_command("{study} {network} --workers 3 --speed 1=2@1ms --crash 0@3ms..20ms").stderr
-    expect told == "\n{account(cluster.run(plan, scenario))}\n"
+    expect told == "\n{account(cluster.run(plan, scenario), none)}\n"
     expect told.contains("worker 2 is cut off")
   })
 }

@@ -30,6 +30,31 @@ pub fn Placement.supersedes(self, other: Placement) -> Bool {
   if @version != other.version { @version > other.version } else { @hosts > other.hosts }
 }
 
+pub spec fn Placement.copies_on(self, worker: WorkerId) -> Int {
+  @hosts.count(host => host == worker)
+}
+
+pub fn Placement.most_on_one_worker(self) -> Int {
+  claim every worker: WorkerId { @copies_on(worker) <= result }
+  claim result == 0 or any worker in @hosts { @copies_on(worker) == result }
+
+  var counts = Map<WorkerId, Int>(), most = 0
+  for at, worker in @hosts {
+    invariant every id: WorkerId {
+      (counts.get(id) else 0) == @hosts[..at].count(host => host == id)
+        and (counts.get(id) else 0) <= most
+    }
+
+    invariant most == 0 or any id in @hosts { (counts.get(id) else 0) == most }
+
+    count = (counts.get(worker) else 0) + 1
+    counts[worker] = count
+    most = max(most, count)
+  }
+
+  most
+}
+
 pub spec fn load(hosts: [WorkerId], worker: Candidate) -> Int {
   hosts.count(host => host == worker.id)
 }
