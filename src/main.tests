@@ -909,3 +909,32 @@ test "the account ends with the line about slots just when a placement went beyo
     expect not run_command(study).stderr.contains("beyond")
   })
 }
+
+test "when every worker crashes for good, the account tells how" with scenarios {
+  later = each("", "--speed 1=20@300ms --cut 2@200ms..400ms --crash 0@500ms --fit 60 --csv")
+  with_tool(() => {
+    stderr = """
+        100.000 ms  worker 0 crashes
+        110.000 ms  worker 1 places the copies on workers 1 1 2 3 2 1 2 3
+        200.000 ms  worker 1 crashes
+        200.000 ms  worker 2 crashes
+        200.000 ms  worker 3 crashes
+      tempering: every worker crashed for good before the last round
+
+      """
+
+    expect run_command("--crash 0@100ms --crash 1,2,3@200ms {later}")
+      == CommandResult { exit_code: 1, stderr }
+  })
+}
+
+test "the line about slots comes between the last crash and the message" with scenarios {
+  with_tool(() => {
+    expect run_command("--crash 0@100ms --crash 1,2,3@200ms --slots 2").stderr.lines().last_items(3)
+      == [
+        "  200.000 ms  worker 3 crashes",
+        "Went beyond --slots 2: up to 3 copies were placed on one worker.",
+        "tempering: every worker crashed for good before the last round",
+      ]
+  })
+}
