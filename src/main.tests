@@ -915,7 +915,7 @@ test "when every worker crashes for good, the account tells how" with scenarios 
   with_tool(() => {
     stderr = """
         100.000 ms  worker 0 crashes
-        110.000 ms  worker 1 places the copies on workers 1 1 2 3 2 1 2 3
+        112.000 ms  worker 1 places the copies on workers 1 1 2 3 2 1 2 3
         200.000 ms  worker 1 crashes
         200.000 ms  worker 2 crashes
         200.000 ms  worker 3 crashes
@@ -936,5 +936,48 @@ test "the line about slots comes between the last crash and the message" with sc
         "Went beyond --slots 2: up to 3 copies were placed on one worker.",
         "tempering: every worker crashed for good before the last round",
       ]
+  })
+}
+
+test "a run that nobody survives has the account of one whose workers come back, up to then" (
+  seed: u64,
+  wanted: SmallFit?,
+  has_slots: Bool,
+  is_csv: Bool,
+) with scenarios {
+  var rng = random.new(seed), study = "--side 4 --sweeps 1 --copies 4 --rounds 200 --latency 200us"
+  if has_slots { study.add(" --slots 1") }
+  if is_csv { study.add(" --csv") }
+  if wanted is some(fit) {
+    study.add(" --fit {fit.goal} --trial-rounds {fit.trial_rounds} --max-copies {fit.max_copies}")
+  }
+
+  // These come before, between and after the crashes that last, and some at the same moment.
+  for _ in 0..rng.below(6) {
+    from = rng.below(30)
+    period = "{rng.below(4)}@{from}ms..{from + rng.between(1, 8)}ms"
+    incidents = ["--crash {period}", "--cut {period}", "--speed {rng.below(4)}=1@{from}ms"]
+    study.add(" {incidents[rng.below(3)]}")
+  }
+
+  var for_good = "", for_an_hour = ""
+  for id in 0..4 {
+    crash = " --crash {id}@{rng.below(20)}ms"
+    for_good.add(crash)
+    for_an_hour.add("{crash}..1h")
+  }
+
+  with_tool(() => {
+    whole = run_command(study + for_an_hour).stderr.lines().map(line => "{line}\n")
+    first = whole.find_where(line => line.contains(" ms  worker ")) else panic("some crashed")
+    last = whole.find_last_where(line => line.ends_with(" crashes\n")) else panic("some crashed")
+    var stderr = whole[first..=last].join("")
+    most = most_placed(stderr)
+    if has_slots and most > 1 {
+      stderr.add("Went beyond --slots 1: up to {most} copies were placed on one worker.\n")
+    }
+
+    stderr.add("tempering: every worker crashed for good before the last round\n")
+    expect run_command(study + for_good) == CommandResult { exit_code: 1, stderr }
   })
 }
