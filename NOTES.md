@@ -50,6 +50,8 @@
   its way still arrives, and may tell it of a later trial or of the real run.
 - If the results can't be written, standard error says only that, with no warnings or account.
 - If every worker crashes for good, no results are printed, not even those of completed rounds.
+  The account stops at its last crash, even if a cut begins or ends at that same moment, and no
+  blank line comes before it.
 - A worker whose crashes overlap is down until the last one ends. Its speed outlives a crash, and a
   change of speed applies from its next job.
 - A cut loses the messages that are sent across it while it lasts. Each side carries on by itself.

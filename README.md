@@ -28,7 +28,9 @@ With `--csv`, standard output has the CSV alone. The lines about a fit, settling
 which are described below, then go to standard error, before the account.
 
 `--help` lists the options. The exit code is 1 if every worker crashes for good before the end,
-2 for a wrong option, 3 if the results couldn't be written, and 102 if it's refused memory.
+2 for a wrong option, 3 if the results couldn't be written, and 102 if it's refused memory. If
+every worker crashes for good, there are no results or warnings about them. Standard error then has
+the account up to the last crash with no totals, any line about slots, and a message.
 
 ## Was the run long enough?
 Every grid starts with all spins up, which is `--start ordered`. With `--start random`, each spin is
@@ -205,7 +207,8 @@ placements that were made.
 - The text. Every cell of the two tables, and the lines about settling and swaps, is compared with
   one worked out from the textbook run. The heading, the line about the fit, the CSV and the account
   are compared with examples. With `--csv`, standard error has every line that would be beside the
-  tables.
+  tables. The account of a run that nobody survives is compared with that of one whose workers come
+  back.
 - Reading the command line: the options' names and defaults, and what's refused.
 - That handovers and backups keep the repeated work small, and that a grid or a round that arrives
   out of order is still used.

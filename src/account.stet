@@ -6,10 +6,7 @@ import ./placement { Slots, WorkerId }
 const end_of_time = Duration.from_seconds(Int.max_value())
 
 pub fn account(run: Run, slots: Slots?) -> Text {
-  var lines = run.log.map(entry => {
-    "{time_text(entry.at).pad_start(12)}  worker {entry.worker} {describe(entry.news)}"
-  })
-
+  var lines = run.log.map(timed_line)
   traffic = run.traffic
   var needed = run.ledger.rounds.size * run.ledger.experiment.copies
   for entry in run.log {
@@ -22,6 +19,17 @@ pub fn account(run: Run, slots: Slots?) -> Text {
   lines.push("Grids sent: {traffic.grids}, as backups or to new hosts")
   if slots_line(run.log, slots) is some(line) { lines.push(line) }
   lines.join("\n")
+}
+
+// A run that nobody survived has no totals.
+pub fn unfinished_account(log: [LogEntry], slots: Slots?) -> Text {
+  var lines = log.map(timed_line)
+  if slots_line(log, slots) is some(line) { lines.push(line) }
+  lines.join("\n")
+}
+
+fn timed_line(entry: LogEntry) -> Text {
+  "{time_text(entry.at).pad_start(12)}  worker {entry.worker} {describe(entry.news)}"
 }
 
 fn slots_line(log: [LogEntry], slots: Slots?) -> Text? {

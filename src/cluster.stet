@@ -18,7 +18,7 @@ pub data Scenario {
 }
 
 // Every worker crashed for good before the last round.
-pub data NobodyLeft {}
+pub data NobodyLeft { log: List<LogEntry> }  // as far as the last crash
 
 pub type News =
   | changed_speed(Speed)
@@ -83,7 +83,7 @@ pub fn run(plan: Plan, scenario: Scenario) -> Run {
 
   var cluster = Cluster.new(plan, scenario)
   loop {
-    (id, happening) = cluster.timeline.next() else fail NobodyLeft {}
+    (id, happening) = cluster.timeline.next() else fail cluster.nobody_left()
     cluster.apply(id, happening)
     if cluster.machines[id].worker is some(worker) and worker.is_done() {
       return cluster.summary(worker.stage(), worker.ledger)
@@ -220,4 +220,12 @@ fn Cluster.summary(self, stage: Stage, ledger: Ledger) -> Run {
     jobs: @machines.map(machine => machine.jobs),
     traffic: @network.traffic,
   }
+}
+
+// The run ended with the last crash, though later incidents have since been logged.
+fn Cluster.nobody_left(self) -> NobodyLeft {
+  last = @log.find_last_where(entry => entry.news is :crashed)
+    else panic("a worker that's up always has a heartbeat to come")
+
+  NobodyLeft { log: copy @log[..=last] }
 }

@@ -107,7 +107,7 @@ test "if all crash, one that comes back starts again, once all of its outages ar
 
 test "if all crash for good, the run fails" {
   crashes: List<Outage> = [Outage { workers: [0, 1], from: each(0s, 1ms) }]
-  expect run(timed_plan(2), Scenario { crashes }) fails NobodyLeft {}
+  expect run(timed_plan(2), Scenario { crashes }) fails NobodyLeft { .. }
 }
 
 test "if every message is lost, a worker finishes alone" {

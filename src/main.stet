@@ -4,7 +4,7 @@
 // couldn't be written.
 import cli
 import io
-import ./account { account }
+import ./account { account, unfinished_account }
 import ./cluster
 import ./options { Options }
 import ./output
@@ -27,7 +27,8 @@ fn main() -> u8 {
   claim never uses programs
 
   options = cli.read<Options>("tempering") catch e { return cli.report(e) }
-  run = cluster.run(options.plan(), options.scenario()) catch _ {
+  run = cluster.run(options.plan(), options.scenario()) catch e {
+    io.print_error(unfinished_account(e.log, options.slots))
     return io.report(1, "tempering: every worker crashed for good before the last round")
   }
 

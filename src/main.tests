@@ -148,7 +148,9 @@ test "the two starts give different records" with scenarios {
 
 test "a run that nobody survives prints no results" with scenarios {
   with_tool(() => {
-    stderr = "tempering: every worker crashed for good before the last round\n"
+    stderr = List.filled_by(4, id => "    1.000 ms  worker {id} crashes\n").join("")
+      + "tempering: every worker crashed for good before the last round\n"
+
     expect run_command("{small} --crash 0,1,2,3@1ms") == CommandResult { exit_code: 1, stderr }
   })
 }
@@ -555,10 +557,12 @@ test "a fitted ladder that's given back prints the same, but for the line about 
   })
 }
 
-test "if nobody survives a trial, nothing is printed" with scenarios {
+test "if nobody survives a trial, no results are printed" with scenarios {
   study = "--side 8 --sweeps 5 --copies 4 --rounds 3 --fit 20 --trial-rounds 2000"
   with_tool(() => {
-    stderr = "tempering: every worker crashed for good before the last round\n"
+    stderr = "   50.000 ms  worker 0 crashes\n"
+      + "tempering: every worker crashed for good before the last round\n"
+
     expect run_command("{study} --workers 1 --crash 0@50ms")
       == CommandResult { exit_code: 1, stderr }
   })
