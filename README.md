@@ -163,8 +163,8 @@ options once those have been read, and say nothing of a run that panics or never
 - **Going beyond the slots** is found just when a placement in the account gives a worker more than
   its slots, and the number found is the most that any of them gives one worker. That the account
   has every placement, and printing the line, are only tested.
-- **A grid in a message** is shared and not copied, so it takes at most 1,000 more bytes, whatever
-  its side. How many grids are sent is only tested, and a whole run's memory is measured by hand.
+- **A snapshot of a copy,** which is what a message carries, shares its grid and allocates nothing.
+  How many are sent is only tested, and a whole run's memory is measured by hand.
 - **Options.** The simulation is started with the experiment, the fit, the slots and the faults that
   were asked for. The warm-up is the one that was asked for, or else a tenth of the rounds, rounded
   down.

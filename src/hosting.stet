@@ -89,7 +89,7 @@ fn Worker.back_up_if_due(edit self, id: CopyId) {
 }
 
 fn Worker.send_grid(edit self, to: WorkerId, id: CopyId) {
-  @send(to, :grid(@replica(id).snapshot()))
+  @send(to, :grid(Frozen.of(@replica(id).snapshot())))
 }
 
 fn Worker.keep(edit self, replica: Frozen<Replica>) {

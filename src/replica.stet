@@ -1,5 +1,4 @@
 // One copy of the model. In each round it sweeps, offers its energy, and settles the swap.
-import cost
 import ./experiment { CopyId, Experiment, Rung }
 import ./grid { Grid, Reading }
 import ./swap
@@ -83,11 +82,11 @@ pub fn Replica.has_swept(self) -> Bool { @reading is not none }
 pub fn Replica.partner(self) -> Rung { swap.partner(@experiment, @round, @rung) }
 
 // The copy as it is now, for a message.
-pub fn Replica.snapshot(self) -> Frozen<Replica> {
+pub fn Replica.snapshot(self) -> Replica {
   // However large the grid is, any number of these can be on their way.
-  claim cost.memory() <= 1000
+  claim never allocates
 
-  Frozen.of(self)
+  self
 }
 
 pub fn Replica.sweep(edit self) {
