@@ -949,7 +949,8 @@ test "a run that nobody survives has the account of one whose workers come back,
   has_slots: Bool,
   is_csv: Bool,
 ) with scenarios {
-  var rng = random.new(seed), study = "--side 4 --sweeps 1 --copies 4 --rounds 200 --latency 200us"
+  // One copy's sweeps take 20 ms, so the run can't be over before the last crash.
+  var rng = random.new(seed), study = "--side 10 --sweeps 10 --copies 4 --rounds 200"
   if has_slots { study.add(" --slots 1") }
   if is_csv { study.add(" --csv") }
   if wanted is some(fit) {
