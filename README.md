@@ -225,13 +225,13 @@ heartbeats, and with the square of the copies on one worker. Ten rounds take abo
 1,000 workers, two with 5,000 copies and fifteen with 20,000.
 
 Simulated time spent waiting costs only its heartbeats. With `--speed 3=1`, and `--slots` of a
-quarter of the copies, ten rounds of 5,000 copies take five seconds. `--copies 400` takes about 15
-seconds that way, and 12 without the slots.
+quarter of the copies, ten rounds of 5,000 copies take five seconds. `--copies 400` takes 12 to 17
+seconds, with the slots or without, and most of that is its sweeps.
 
-A grid takes a byte for each spin, so `--side 4096 --sweeps 1 --rounds 5` takes 150 MB. It takes
-200 to 310 MB with a change of speed, a cut, a restart or `--loss 20`, and 520 MB with `--loss 50`.
-Those proportions hold on larger grids. A worker keeps its last grid of each copy that it has hosted
-or backed up, so under heavy loss the memory can grow with the workers times the copies.
+A grid takes a byte for each spin, so `--side 4096 --sweeps 1 --rounds 5` takes about 160 MB. With a
+change of speed, a cut, a restart or `--loss 20` it takes up to twice that, as larger grids do, and
+with `--loss 50` about 370 MB. A worker keeps its last grid of each copy that it has hosted or backed
+up, so under heavy loss the memory can grow with the workers times the copies.
 
 A trial costs what any run of its length does, and its record is dropped when it's over.
 `--side 64 --fit 20` takes about twelve seconds, for four trials and a run of 25 copies.
