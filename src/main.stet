@@ -14,7 +14,8 @@ fn main() -> u8 {
     any cli.read<Options> returned given { plan == given.plan() and scenario == given.scenario() }
   }
 
-  // With `output.workers_change_nothing`, this is rule 3 from the options to the last byte.
+  // With `output.workers_change_nothing`, this is rule 3 in NOTES.md, from the options to the last
+  // byte.
   claim if result == 0 {
     any cli.read<Options> returned given {
       cluster.run(given.plan(), given.scenario()) returns done

@@ -15,7 +15,7 @@ pub fn Peers.new(own_id: WorkerId, count: Size) -> Peers {
   Peers { own_id, peers: List.filled(count, Peer {}) }
 }
 
-// The terms of rules 5 and 12, which `Worker.handle` claims.
+// The terms of rule 5 in NOTES.md, which `Worker.handle` claims.
 pub spec fn Peers.count(self) -> Int { @peers.size }
 pub spec fn Peers.silence(self, id: WorkerId) -> Int { @peers.get(id)?.silent_beats else 0 }
 pub spec fn Peers.told_time(self, id: WorkerId) -> JobTime? { @peers.get(id)?.status?.job_time }
