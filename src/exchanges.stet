@@ -5,14 +5,13 @@ part of worker
 // mostly made good by then.
 const head_start = 4
 
-// The copy that's furthest behind goes first, since the open round may be waiting for it.
 fn Worker.next_job(self) -> Job? {
-  (round, id) = try @due.map(id => (@grid_rounds[id], id)).min()
-  Job { stage: @stage().number, id, round }
+  id = try @holdings.next_to_sweep()
+  Job { stage: @stage().number, id, round: @holdings.grid_rounds[id] }
 }
 
 fn Worker.has_backlog(self, job_time: JobTime) -> Bool {
-  owed = @due.count(id => @grid_rounds[id] <= @ledger.open_round())
+  owed = @holdings.due_by(@ledger.open_round())
 
   // The job in hand may be about to end.
   job_time * 1us * (owed - 1) > @timing.heartbeat * head_start
@@ -23,8 +22,7 @@ fn Worker.finish(edit self, job: Job) {
 
   // A later stage or a later grid may have come meanwhile.
   if job.stage != @stage().number or @replica(job.id).round != job.round { return }
-  @replica(job.id).sweep()
-  @track(job.id)
+  @holdings.sweep(job.id)
   @negotiate(job.id)
 }
 
@@ -33,8 +31,7 @@ fn Worker.finish(edit self, job: Job) {
 fn Worker.negotiate(edit self, id: CopyId) {
   offer = @replica(id).offer() else return
   if offer.round < @ledger.open_round() {
-    _ = @replica(id).settle(@ledger.offer(offer.round, offer.partner()))
-    @track(id)
+    _ = @holdings.settle(id, @ledger.offer(offer.round, offer.partner()))
   } else if offer.round == @ledger.open_round() {
     @send_offer(offer)
     @settle_if_offered(id)
@@ -54,7 +51,7 @@ fn Worker.repeat(edit self, id: CopyId) {
 }
 
 fn Worker.send_offer(edit self, offer: Offer) {
-  @send(@host(@ledger.holder(offer.partner())), :offer(offer))
+  @send(@holdings.host(@ledger.holder(offer.partner())), :offer(offer))
 }
 
 // An offer can come before its partner has swept, or before this worker has heard that the last
@@ -64,15 +61,14 @@ fn Worker.consider(edit self, offer: Offer) {
   @offers[(offer.round, offer.rung)] = offer
 
   id = @ledger.holder(offer.partner())
-  if offer.round == @ledger.open_round() and @host(id) == @id { @settle_if_offered(id) }
+  if offer.round == @ledger.open_round() and @holdings.is_hosting(id) { @settle_if_offered(id) }
 }
 
 fn Worker.settle_if_offered(edit self, id: CopyId) {
   own = @replica(id).offer() else return
   if own.round != @ledger.open_round() { return }
   offer = @offers.get((own.round, own.partner())) else return
-  outcome = @replica(id).settle(offer)
-  @track(id)
+  outcome = @holdings.settle(id, offer)
   @send(@peers.keeper(), :outcome(Frozen.of(outcome)))
   @back_up_if_due(id)
 }
@@ -100,7 +96,7 @@ fn Worker.record(edit self, rounds: [Frozen<Round>]) {
     trial = Trial {
       number: @stage().number + 1,
       copies: @ledger.experiment.copies,
-      rounds: @rounds(),
+      rounds: @round_count(),
     }
 
     @actions.push(:ended(trial))
@@ -109,5 +105,5 @@ fn Worker.record(edit self, rounds: [Frozen<Round>]) {
   open_round = @ledger.open_round()
   @offers.retain((_, offer) => offer.round >= open_round)
   for replica in replace(edit @early_grids, []) { @keep(replica) }
-  for id in copy @hosted { @negotiate(id) }
+  for id in copy @holdings.hosted { @negotiate(id) }
 }

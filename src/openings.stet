@@ -3,12 +3,10 @@ part of worker
 
 pub fn Worker.stage(self) -> read Stage { @opening.stage }
 
-fn Worker.rounds(self) -> RoundCount {
-  if @stage().task is :trial(fit, _) { fit.trial_rounds } else { @plan.rounds }
-}
+fn Worker.round_count(self) -> RoundCount { @plan.round_count(@stage()) }
 
 fn Worker.has_ended_trial(self) -> Bool {
-  @stage().is_trial() and @ledger.open_round() == @rounds()
+  @stage().is_trial() and @ledger.open_round() == @round_count()
 }
 
 // The keeper waits until it knows the speeds, so that no stage opens with copies on a worker that's
@@ -18,9 +16,9 @@ fn Worker.open_next_stage(edit self) {
   claim if @peers.keeper() == @id and @peers.knows_speeds() {
     @opening.stage.number > (old @opening).stage.number
       and @is_placed_fairly()
-      and @placement.hosts.size == @ledger.experiment.copies
+      and @placement().hosts.size == @ledger.experiment.copies
   } else {
-    @opening.stage.number == (old @opening).stage.number and @placement == old @placement
+    @opening.stage.number == (old @opening).stage.number and @placement() == (old self).placement()
   }
 
   if @peers.keeper() != @id { return }
@@ -38,18 +36,16 @@ fn Worker.open_next_stage(edit self) {
 fn Worker.join(edit self, opening: Frozen<Opening>) {
   require opening.stage.given == @plan.experiment and opening.stage.fit == @plan.fit
 
+  experiment = opening.stage.experiment()
   self = Worker {
     id: @id,
     plan: @plan,
     timing: @timing,
     opening,
-    ledger: Ledger.new(opening.stage.experiment()),
+    ledger: Ledger.new(experiment),
     peers: @peers,
-    placement: opening.placement,
-    grid_rounds: List.filled(opening.stage.experiment().copies, 0),
+    holdings: Holdings.new(@id, experiment, @plan.round_count(opening.stage), opening.placement),
     is_busy: @is_busy,
     actions: @actions,
   }
-
-  @take_up_copies()
 }

@@ -16,6 +16,7 @@ part exchanges, hosting, openings
 
 import ./experiment { CopyId, Experiment, Rung }
 import ./fit { Fit }
+import ./holdings { Holdings }
 import ./ledger { Ledger, Round }
 import ./messages { Message, Opening, Status }
 import ./network { Timing }
@@ -37,6 +38,10 @@ pub data Plan {
   workers: WorkerCount,
   fit: Fit? = none,
   slots: Slots? = none,
+}
+
+fn Plan.round_count(self, stage: Stage) -> RoundCount {
+  if stage.task is :trial(fit, _) { fit.trial_rounds } else { @rounds }
 }
 
 // One round's sweeps of one copy. A worker does one job at a time.
@@ -63,11 +68,7 @@ pub type Worker {
   opening: Frozen<Opening>,     // of the stage that it's in
   pub readonly ledger: Ledger,  // of that stage
   peers: Peers,
-  pub readonly placement: Placement,
-  hosted: List<CopyId> = [],
-  replicas: Map<CopyId, Replica> = Map(),  // also backups, and those that it used to host
-  grid_rounds: List<Size>,  // as in its status
-  due: Set<CopyId> = Set(),  // the hosted copies that are ready to sweep
+  holdings: Holdings,
   offers: Map<(Size, Rung), Offer> = Map(),  // by round and rung, until that round is complete
   early_rounds: Map<Size, Frozen<Round>> = Map(),  // by number, until the ledger reaches them
   early_grids: List<Frozen<Replica>> = [],  // likewise
@@ -86,19 +87,15 @@ pub fn Worker.new(id: WorkerId, plan: Plan, timing: Timing) -> Worker {
   stage = Stage.first(plan.experiment, plan.fit)
   experiment = stage.experiment()
   placement = Placement.first(experiment.copies, plan.workers)
-  var worker = Worker {
+  Worker {
     id,
     plan,
     timing,
     opening: Frozen.of(Opening { stage, placement }),
     ledger: Ledger.new(experiment),
     peers: Peers.new(id, plan.workers),
-    placement,
-    grid_rounds: List.filled(experiment.copies, 0),
+    holdings: Holdings.new(id, experiment, plan.round_count(stage), placement),
   }
-
-  worker.take_up_copies()
-  worker
 }
 
 pub fn Worker.is_done(self) -> Bool {
@@ -133,7 +130,7 @@ pub fn Worker.handle(edit self, event: Event) -> List<Action> {
   spec known = match event {
     :received(_, told, _) if told.stage.number > (old @opening).stage.number =>
       (told.stage.number, told.placement)
-    else => ((old @opening).stage.number, old @placement)
+    else => ((old @opening).stage.number, (old self).placement())
   }
 
   claim @opening.stage.number >= known.0
@@ -143,15 +140,15 @@ pub fn Worker.handle(edit self, event: Event) -> List<Action> {
   claim if @opening.stage.number > known.0 {
     @peers.keeper() == @id
       and @is_placed_fairly()
-      and @placement.hosts.size == @ledger.experiment.copies
+      and @placement().hosts.size == @ledger.experiment.copies
   } else {
     match event {
       :heartbeat(_) if @peers.keeper() == @id and @peers.knows_speeds() =>
-        @is_placed_fairly() and @placement.hosts.size == known.1.hosts.size
+        @is_placed_fairly() and @placement().hosts.size == known.1.hosts.size
       :received(_, told, :status(status))
         if told.stage.number == known.0 and status.placement.supersedes(known.1) =>
-          @placement == status.placement
-      else => @placement == known.1
+          @placement() == status.placement
+      else => @placement() == known.1
     }
   }
 
@@ -205,8 +202,8 @@ fn Worker.beat(edit self, job_time: JobTime) {
     open_round,
     job_time,
     has_backlog: @has_backlog(job_time),
-    placement: @placement,
-    grid_rounds: @grid_rounds,
+    placement: @placement(),
+    grid_rounds: @holdings.grid_rounds,
   }))
 
   @send(@id, status)
@@ -222,7 +219,7 @@ fn Worker.beat(edit self, job_time: JobTime) {
   if @peers.any_has_backlog(stage) {
     @ping_overdue()
   } else if @round_at_last_beat == open_round {
-    for id in copy @hosted { @repeat(id) }
+    for id in copy @holdings.hosted { @repeat(id) }
   }
 
   @round_at_last_beat = open_round

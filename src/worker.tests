@@ -1,4 +1,5 @@
 import random
+import ./holdings { expect_up_to_date }
 import ./model { entries_of, plain_fit, plain_run }
 import ./samples { small_experiment }
 
@@ -24,15 +25,7 @@ fn Bench.step(edit self, index: Size) {
     }
   }
 
-  @workers[id].expect_tracked()
-}
-
-// What a worker has noted of its grids is what a look at each of them would find.
-fn Worker.expect_tracked(self) {
-  expect @grid_rounds
-    == List.filled_by(@ledger.experiment.copies, id => @replicas.get(id)?.round else 0)
-  expect @due
-    == Set.of(@hosted.filter(id => not @replica(id).has_swept() and @replica(id).round < @rounds()))
+  expect_up_to_date(@workers[id].holdings)
 }
 
 // Runs until nothing is left but the events that `is_held` picks.
@@ -128,8 +121,8 @@ test "every worker takes up just the copies that the keeper gave it" {
     bench.run((_, _) => false)
   }
 
-  expect bench.workers.all(worker => worker.placement.hosts == [1, 1, 2, 0, 1, 2])
-  expect bench.workers.map(worker => worker.hosted) == [[3], [0, 1, 4], [2, 5]]
+  expect bench.workers.all(worker => worker.placement().hosts == [1, 1, 2, 0, 1, 2])
+  expect bench.workers.map(worker => worker.holdings.hosted) == [[3], [0, 1, 4], [2, 5]]
 }
 
 test "each copy is backed up on the next worker every 32 rounds" {
@@ -161,7 +154,7 @@ test "no grid that reaches a worker is wasted, whatever it overtook on the way" 
       for (to, grid) in delivered {
         worker = bench.workers[to]
         if grid.round <= worker.ledger.open_round() {
-          expect (worker.replicas.get(grid.id)?.round else 0) >= grid.round
+          expect worker.holdings.grid_rounds[grid.id] >= grid.round
         }
       }
     }
@@ -194,9 +187,8 @@ test "a host that's behind asks for the grid at each heartbeat, until one comes"
   plan = Plan { experiment: small_experiment(copies: 2), rounds: 5, workers: 2 }
   var bench = Bench.new(plan)
   bench.beat(2)
-  bench.workers[0].replicas[1] = bench.workers[1].replica(1)
-  bench.workers[1].replicas[1] = Replica.new(plan.experiment, 1)
-  for edit worker in bench.workers { worker.track(1) }
+  bench.workers[0].holdings.store(bench.workers[1].replica(1))
+  bench.workers[1].holdings.store(Replica.new(plan.experiment, 1))
 
   // Its first requests are lost. Its job never ends, so it can't catch up by replaying.
   for _ in 0..2 {
