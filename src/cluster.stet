@@ -86,7 +86,7 @@ pub fn run(plan: Plan, scenario: Scenario) -> Run {
     (id, happening) = cluster.timeline.next() else fail cluster.nobody_left()
     cluster.apply(id, happening)
     if cluster.machines[id].worker is some(worker) and worker.is_done() {
-      return cluster.summary(worker.stage(), worker.ledger)
+      return cluster.summary(worker.stage(), worker.ledger())
     }
   }
 }

@@ -451,7 +451,7 @@ test "the log has every placement that any worker goes by, but for the first dea
     cluster.apply(id, happening)
     worker = cluster.machines[id].worker else continue
     is_first_deal = worker.stage().number == 0
-      and worker.placement() == Placement.first(worker.ledger.experiment.copies, workers)
+      and worker.placement() == Placement.first(worker.ledger().experiment.copies, workers)
 
     expect is_first_deal or cluster.log.any(entry => entry.news == :placed(worker.placement()))
   }

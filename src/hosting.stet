@@ -4,10 +4,6 @@ part of worker
 // How often a copy is backed up, and so about how many rounds are replayed after a crash.
 const rounds_between_backups = 32
 
-pub fn Worker.placement(self) -> read Placement { @holdings.placement }
-
-fn Worker.replica(self, id: CopyId) -> read Replica { @holdings.replica(id) }
-
 spec fn Worker.is_placed_fairly(self) -> Bool { @peers.is_fair(@placement().hosts, @plan.slots) }
 
 fn Worker.rebalance(edit self) {
@@ -29,16 +25,19 @@ fn Worker.rebalance(edit self) {
 
 // Nobody has to agree to a placement. Two hosts of one copy just do the same work twice.
 fn Worker.adopt(edit self, newer: Placement) {
+  spec before = (old self).placement()
+  claim @placement() == if newer.supersedes(before) { newer } else { before }
+
   if not newer.supersedes(@placement()) { return }
-  @holdings.place(newer)
+  @current.holdings.place(newer)
   @ask_for_grids()
-  for id in copy @holdings.hosted { @negotiate(id) }
+  for id in copy @current.holdings.hosted { @negotiate(id) }
 }
 
 fn Worker.ask_for_grids(edit self) {
-  for id in copy @holdings.hosted {
-    round = @holdings.grid_rounds[id]
-    if round >= @ledger.open_round() { continue }
+  for id in copy @current.holdings.hosted {
+    round = @current.holdings.grid_rounds[id]
+    if round >= @open_round() { continue }
     if @peers.furthest_past(@stage().number, round, peer => peer.grid_rounds[id]) is some(owner) {
       @send(owner, :want_grid(id))
     }
@@ -48,16 +47,16 @@ fn Worker.ask_for_grids(edit self) {
 // A new host asks at each heartbeat, and a large grid takes many of them to arrive. So a grid is
 // only sent again once the last one must have been lost.
 fn Worker.hand_over(edit self, to: WorkerId, id: CopyId) {
-  if not @holdings.has(id) or @handovers.has((to, id)) { return }
+  if not @current.holdings.has(id) or @current.handovers.has((to, id)) { return }
 
   // The first heartbeat that counts against this may come at once.
-  @handovers[(to, id)] = @timing.grid_round_trip + @timing.heartbeat
+  @current.handovers[(to, id)] = @timing.grid_round_trip + @timing.heartbeat
   @send_grid(to, id)
 }
 
 fn Worker.age_handovers(edit self) {
-  for _, edit time_left in @handovers { time_left -= @timing.heartbeat }
-  @handovers.retain((_, time_left) => time_left > 0s)
+  for _, edit time_left in @current.handovers { time_left -= @timing.heartbeat }
+  @current.handovers.retain((_, time_left) => time_left > 0s)
 }
 
 fn Worker.back_up_if_due(edit self, id: CopyId) {
@@ -70,12 +69,12 @@ fn Worker.send_grid(edit self, to: WorkerId, id: CopyId) {
 }
 
 fn Worker.keep(edit self, replica: Frozen<Replica>) {
-  if @holdings.has(replica.id) and @replica(replica.id).round >= replica.round { return }
+  if @current.holdings.has(replica.id) and @replica(replica.id).round >= replica.round { return }
 
   // A copy only remembers one outcome. If it were any further ahead, and those who completed the
   // open round crashed, it couldn't help to complete that round again. So it has to wait.
-  if replica.round > @ledger.open_round() + 1 { return @early_grids.push(replica) }
+  if replica.round > @open_round() + 1 { return @current.early_grids.push(replica) }
 
-  @holdings.store(replica.value)
-  if @holdings.is_hosting(replica.id) { @repeat(replica.id) }
+  @current.holdings.store(replica.value)
+  if @current.holdings.is_hosting(replica.id) { @repeat(replica.id) }
 }

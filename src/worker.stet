@@ -40,10 +40,6 @@ pub data Plan {
   slots: Slots? = none,
 }
 
-fn Plan.round_count(self, stage: Stage) -> RoundCount {
-  if stage.task is :trial(fit, _) { fit.trial_rounds } else { @rounds }
-}
-
 // One round's sweeps of one copy. A worker does one job at a time.
 pub data Job { stage: Size, id: CopyId, round: Size }
 
@@ -61,46 +57,49 @@ pub type Action =
   | log(Placement)  // one that this worker has made, for people to read
   | ended(Trial)    // It has recorded the trial's last round.
 
+// Only `current` is replaced when a new stage begins.
 pub type Worker {
   id: WorkerId,
   pub readonly plan: Plan,
   timing: Timing,
-  opening: Frozen<Opening>,     // of the stage that it's in
-  pub readonly ledger: Ledger,  // of that stage
   peers: Peers,
+  is_busy: Bool = false,       // with a job, which may be of an earlier stage
+  actions: List<Action> = [],  // in answer to the event in hand
+  current: StageState,
+}
+  claim @current.opening.stage.given == @plan.experiment and @current.opening.stage.fit == @plan.fit
+  claim @current.ledger.experiment == @current.opening.stage.experiment()
+  claim @peers.own_id == @id and @peers.count() == @plan.workers
+
+// All that a worker knows of the stage that it's in, and forgets when it leaves.
+type StageState {
+  opening: Frozen<Opening>,
+  round_count: RoundCount,
+  ledger: Ledger,
   holdings: Holdings,
   offers: Map<(Size, Rung), Offer> = Map(),  // by round and rung, until that round is complete
   early_rounds: Map<Size, Frozen<Round>> = Map(),  // by number, until the ledger reaches them
   early_grids: List<Frozen<Replica>> = [],  // likewise
   handovers: Map<(WorkerId, CopyId), Duration> = Map(),  // how long each may still be under way
   round_at_last_beat: Size? = none,
-  is_busy: Bool = false,
-  actions: List<Action> = [],
 }
-  claim @opening.stage.given == @plan.experiment and @opening.stage.fit == @plan.fit
-  claim @ledger.experiment == @opening.stage.experiment()
-  claim @peers.own_id == @id and @peers.count() == @plan.workers
 
 pub fn Worker.new(id: WorkerId, plan: Plan, timing: Timing) -> Worker {
   claim result.plan == plan
 
   stage = Stage.first(plan.experiment, plan.fit)
-  experiment = stage.experiment()
-  placement = Placement.first(experiment.copies, plan.workers)
-  Worker {
-    id,
-    plan,
-    timing,
-    opening: Frozen.of(Opening { stage, placement }),
-    ledger: Ledger.new(experiment),
-    peers: Peers.new(id, plan.workers),
-    holdings: Holdings.new(id, experiment, plan.round_count(stage), placement),
-  }
+  placement = Placement.first(stage.experiment().copies, plan.workers)
+  current = StageState.new(id, plan, Frozen.of(Opening { stage, placement }))
+  Worker { id, plan, timing, peers: Peers.new(id, plan.workers), current }
 }
 
-pub fn Worker.is_done(self) -> Bool {
-  not @stage().is_trial() and @ledger.open_round() == @plan.rounds
-}
+pub fn Worker.stage(self) -> read Stage { @current.opening.stage }
+pub fn Worker.ledger(self) -> read Ledger { @current.ledger }
+pub fn Worker.placement(self) -> read Placement { @current.holdings.placement }
+fn Worker.open_round(self) -> Size { @current.ledger.open_round() }
+fn Worker.replica(self, id: CopyId) -> read Replica { @current.holdings.replica(id) }
+
+pub fn Worker.is_done(self) -> Bool { not @stage().is_trial() and @open_round() == @plan.rounds }
 
 pub fn Worker.handle(edit self, event: Event) -> List<Action> {
   claim @plan == old @plan
@@ -128,19 +127,19 @@ pub fn Worker.handle(edit self, event: Event) -> List<Action> {
 
   // It never goes back a stage, and joins any later one that it hears of.
   spec known = match event {
-    :received(_, told, _) if told.stage.number > (old @opening).stage.number =>
+    :received(_, told, _) if told.stage.number > (old self).stage().number =>
       (told.stage.number, told.placement)
-    else => ((old @opening).stage.number, (old self).placement())
+    else => ((old self).stage().number, (old self).placement())
   }
 
-  claim @opening.stage.number >= known.0
+  claim @stage().number >= known.0
 
   // A keeper places the copies when it opens a stage, and at each heartbeat. Anyone else only takes
   // a placement as it's told.
-  claim if @opening.stage.number > known.0 {
+  claim if @stage().number > known.0 {
     @peers.keeper() == @id
       and @is_placed_fairly()
-      and @placement().hosts.size == @ledger.experiment.copies
+      and @placement().hosts.size == @ledger().experiment.copies
   } else {
     match event {
       :heartbeat(_) if @peers.keeper() == @id and @peers.knows_speeds() =>
@@ -180,8 +179,8 @@ fn Worker.receive(edit self, from: WorkerId, opening: Frozen<Opening>, message: 
     :outcome(outcome) => @collect(outcome)
     :rounds(rounds) => @record(rounds)
     :status(status) => @adopt(status.placement)
-    :want_rounds(first) => if first < @ledger.open_round() {
-      @send(from, :rounds(copy @ledger.rounds[first..]))
+    :want_rounds(first) => if first < @open_round() {
+      @send(from, :rounds(copy @ledger().rounds[first..]))
     }
     :grid(replica) => @keep(replica)
     :want_grid(id) => @hand_over(from, id)
@@ -196,14 +195,14 @@ fn Worker.beat(edit self, job_time: JobTime) {
   if @peers.keeper() == @id { @rebalance() }
 
   stage = @stage().number
-  open_round = @ledger.open_round()
+  open_round = @open_round()
   status = Message.status(Frozen.of(Status {
     stage,
     open_round,
     job_time,
     has_backlog: @has_backlog(job_time),
     placement: @placement(),
-    grid_rounds: @holdings.grid_rounds,
+    grid_rounds: @current.holdings.grid_rounds,
   }))
 
   @send(@id, status)
@@ -218,11 +217,11 @@ fn Worker.beat(edit self, job_time: JobTime) {
   // A round that's waiting for somebody's sweeps hasn't stalled.
   if @peers.any_has_backlog(stage) {
     @ping_overdue()
-  } else if @round_at_last_beat == open_round {
-    for id in copy @holdings.hosted { @repeat(id) }
+  } else if @current.round_at_last_beat == open_round {
+    for id in copy @current.holdings.hosted { @repeat(id) }
   }
 
-  @round_at_last_beat = open_round
+  @current.round_at_last_beat = open_round
 }
 
 // With no repeats going round, a few lost heartbeats would be enough to move copies. So the keeper
@@ -237,7 +236,7 @@ fn Worker.ping_overdue(edit self) {
 
 // A worker talks to itself by messages too, so a partner on the same worker is no special case.
 fn Worker.send(edit self, to: WorkerId, take message: Message) {
-  @actions.push(:send(to, @opening, message))
+  @actions.push(:send(to, @current.opening, message))
 }
 
 fn Worker.broadcast(edit self, message: Message) {

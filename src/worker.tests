@@ -25,7 +25,7 @@ fn Bench.step(edit self, index: Size) {
     }
   }
 
-  expect_up_to_date(@workers[id].holdings)
+  expect_up_to_date(@workers[id].current.holdings)
 }
 
 // Runs until nothing is left but the events that `is_held` picks.
@@ -44,7 +44,9 @@ test "workers record the textbook run, in whatever order things happen" (
   }
 
   bench.run((_, _) => false)
-  for worker in bench.workers { expect entries_of(worker.ledger) == plain_run(experiment, 6) }
+  for worker in bench.workers {
+    expect entries_of(worker.ledger()) == plain_run(experiment, 6)
+  }
 }
 
 test "a copy sweeps on after its swap, but half an exchange completes no round" {
@@ -53,7 +55,7 @@ test "a copy sweeps on after its swap, but half an exchange completes no round" 
 
   expect bench.workers[0].replica(0).round == 1 and bench.workers[0].replica(0).has_swept()
   expect bench.workers[1].replica(1).round == 0
-  expect bench.workers.all(worker => worker.ledger.rounds.is_empty())
+  expect bench.workers.all(worker => worker.ledger().rounds.is_empty())
 }
 
 test "the keeper is ready for the next round before it hears from itself" {
@@ -82,7 +84,9 @@ test "an exchange is finished whichever message it loses" {
   }
 
   bench.beat(4)
-  for worker in bench.workers { expect entries_of(worker.ledger) == plain_run(experiment, 3) }
+  for worker in bench.workers {
+    expect entries_of(worker.ledger()) == plain_run(experiment, 3)
+  }
 }
 
 test "an exchange is settled once, whichever message comes again and however late" {
@@ -97,7 +101,9 @@ test "an exchange is settled once, whichever message comes again and however lat
 
   bench.pending = repeated + bench.pending
   bench.run((_, _) => false)
-  for worker in bench.workers { expect entries_of(worker.ledger) == plain_run(experiment, 3) }
+  for worker in bench.workers {
+    expect entries_of(worker.ledger()) == plain_run(experiment, 3)
+  }
 }
 
 test "a grid from two rounds ahead waits, so that the worker can still finish alone" {
@@ -107,10 +113,13 @@ test "a grid from two rounds ahead waits, so that the worker can still finish al
 
   var fresh = Bench.new(Plan { experiment, rounds: 2, workers: 1 })
   fresh.pending.push(
-    (0, :received(0, ahead.workers[0].opening, :grid(Frozen.of(ahead.workers[0].replica(1)))))
+    (
+      0,
+      :received(0, ahead.workers[0].current.opening, :grid(Frozen.of(ahead.workers[0].replica(1)))),
+    )
   )
   fresh.beat(2)
-  expect entries_of(fresh.workers[0].ledger) == plain_run(experiment, 2)
+  expect entries_of(fresh.workers[0].ledger()) == plain_run(experiment, 2)
 }
 
 test "every worker takes up just the copies that the keeper gave it" {
@@ -122,7 +131,7 @@ test "every worker takes up just the copies that the keeper gave it" {
   }
 
   expect bench.workers.all(worker => worker.placement().hosts == [1, 1, 2, 0, 1, 2])
-  expect bench.workers.map(worker => worker.holdings.hosted) == [[3], [0, 1, 4], [2, 5]]
+  expect bench.workers.map(worker => worker.current.holdings.hosted) == [[3], [0, 1, 4], [2, 5]]
 }
 
 test "each copy is backed up on the next worker every 32 rounds" {
@@ -153,42 +162,42 @@ test "no grid that reaches a worker is wasted, whatever it overtook on the way" 
       // Once it has recorded the rounds before a grid, it has that grid or a later one.
       for (to, grid) in delivered {
         worker = bench.workers[to]
-        if grid.round <= worker.ledger.open_round() {
-          expect worker.holdings.grid_rounds[grid.id] >= grid.round
+        if grid.round <= worker.ledger().open_round() {
+          expect worker.current.holdings.grid_rounds[grid.id] >= grid.round
         }
       }
     }
   }
 
-  expect delivered.size >= 4 and bench.workers.all(worker => worker.early_grids.is_empty())
+  expect delivered.size >= 4 and bench.workers.all(worker => worker.current.early_grids.is_empty())
 }
 
 test "a worker records every round that it's told of, in any order and however often" (seed: u64) {
   plan = Plan { experiment: small_experiment(), rounds: 8, workers: 2 }
   var bench = Bench.new(plan)
   bench.run((_, _) => false)
-  rounds = bench.workers[0].ledger.rounds
+  rounds = bench.workers[0].ledger().rounds
 
   var rng = random.new(seed), listener = Worker.new(1, plan, timing), told = Set<Int>()
   while told.size < rounds.size {
     first = rng.below(rounds.size)
     news = rounds[first..].first_items(rng.between(1, 3))
     for round in news { told.add(round.number) }
-    _ = listener.handle(:received(0, bench.workers[0].opening, :rounds(copy news)))
+    _ = listener.handle(:received(0, bench.workers[0].current.opening, :rounds(copy news)))
 
     first_gap = rounds.find_where(round => not told.has(round.number)) else rounds.size
-    expect listener.ledger.rounds == rounds[..first_gap]
+    expect listener.ledger().rounds == rounds[..first_gap]
   }
 
-  expect listener.early_rounds.is_empty()
+  expect listener.current.early_rounds.is_empty()
 }
 
 test "a host that's behind asks for the grid at each heartbeat, until one comes" {
   plan = Plan { experiment: small_experiment(copies: 2), rounds: 5, workers: 2 }
   var bench = Bench.new(plan)
   bench.beat(2)
-  bench.workers[0].holdings.store(bench.workers[1].replica(1))
-  bench.workers[1].holdings.store(Replica.new(plan.experiment, 1))
+  bench.workers[0].current.holdings.store(bench.workers[1].replica(1))
+  bench.workers[1].current.holdings.store(Replica.new(plan.experiment, 1))
 
   // Its first requests are lost. Its job never ends, so it can't catch up by replaying.
   for _ in 0..2 {
@@ -207,7 +216,7 @@ test "a grid is sent again once it must have been lost, and no sooner" {
   var owner = Worker.new(0, plan, timing), sent_at = List<Int>()
   for beat in 0..12 {
     _ = owner.handle(:heartbeat(1))
-    actions = owner.handle(:received(1, copy owner.opening, :want_grid(0)))
+    actions = owner.handle(:received(1, copy owner.current.opening, :want_grid(0)))
     if actions.any(action => action is :send(1, _, :grid(_))) { sent_at.push(beat) }
   }
 
@@ -229,7 +238,7 @@ test "the copy that's furthest behind is swept first" {
 test "offers are forgotten once their round is complete" {
   var bench = Bench.new(Plan { experiment: small_experiment(), rounds: 10, workers: 2 })
   bench.beat(1)
-  expect bench.workers.all(worker => worker.is_done() and worker.offers.is_empty())
+  expect bench.workers.all(worker => worker.is_done() and worker.current.offers.is_empty())
 }
 
 test "no message of one stage is lost to another, or taken for one of another's" (seed: u64) {
@@ -249,6 +258,6 @@ test "no message of one stage is lost to another, or taken for one of another's"
 
   expected = plain_run(plan.experiment.on(plain_fit(plan.experiment, fit).fitted.ladder), 4)
   for worker in bench.workers {
-    expect worker.is_done() and entries_of(worker.ledger) == expected
+    expect worker.is_done() and entries_of(worker.ledger()) == expected
   }
 }
