@@ -9,6 +9,11 @@ import ./worker { Plan }
 
 const small = "--side 4 --copies 3 --sweeps 2 --rounds 12"
 
+// Its fit takes four trials to grow from three copies to eight.
+const growing_fit = "--side 12 --copies 3 --coldest 1.5 --hottest 3.5 --sweeps 3 --fit 25"
+
+const nobody_left = "tempering: every worker crashed for good before the last round"
+
 fn with_tool(scene: fn()) { scenarios.run(main, autostart: false, scene) }
 
 test "the results depend on the seed, and not on the workers" with scenarios {
@@ -49,7 +54,7 @@ test "an impossible experiment is refused" with scenarios {
   })
 }
 
-test "a short run, as tables and as CSV" with scenarios {
+test "a short run prints its tables, or its CSV" with scenarios {
   short = "--side 4 --copies 3 --sweeps 2 --rounds 4 --warmup 1 --start random"
   with_tool(() => {
     expect run_command(short).stdout == """
@@ -148,8 +153,8 @@ test "the two starts give different records" with scenarios {
 
 test "a run that nobody survives prints no results" with scenarios {
   with_tool(() => {
-    stderr = List.filled_by(4, id => "    1.000 ms  worker {id} crashes\n").join("")
-      + "tempering: every worker crashed for good before the last round\n"
+    stderr =
+      List.filled_by(4, id => "    1.000 ms  worker {id} crashes\n").join("") + "{nobody_left}\n"
 
     expect run_command("{small} --crash 0,1,2,3@1ms") == CommandResult { exit_code: 1, stderr }
   })
@@ -369,7 +374,7 @@ test "rare swaps are named after 20 measured rounds, and not after 19 or in the 
   })
 }
 
-test "a run on the researcher's own temperatures" with scenarios {
+test "a run measures the temperatures that the researcher lists" with scenarios {
   study = "--temperatures 1.2,2.269,2.3,5 --side 8 --rounds 60 --sweeps 3 --seed 2"
   faults = each("", "--workers 3 --crash 0@2ms..20ms --loss 10")
   with_tool(() => {
@@ -415,8 +420,7 @@ test "wrong temperatures are refused, and so is a second way to give the ladder"
   })
 }
 
-test "a fitted run, whatever happens to the workers" with scenarios {
-  study = "--side 12 --copies 3 --coldest 1.5 --hottest 3.5 --sweeps 3 --rounds 120 --warmup 30"
+test "a fitted run prints the same tables, whatever happens to the workers" with scenarios {
   faults = each(
     "",
     "--workers 3 --crash 0,1,2@70ms..75ms --crash 0@150ms..260ms --cut 2@200ms..330ms "
@@ -424,7 +428,7 @@ test "a fitted run, whatever happens to the workers" with scenarios {
   )
 
   with_tool(() => {
-    result = run_command("{study} --fit 25 {faults}")
+    result = run_command("{growing_fit} --rounds 120 --warmup 30 {faults}")
     expect result.exit_code == 0
     expect result.stdout == """
       8 copies of a 12 x 12 grid, 120 rounds of 3 sweeps, seed 1, ordered start
@@ -490,7 +494,7 @@ test "a fit that runs out of room falls short" with scenarios {
   })
 }
 
-test "so does one whose weak neighbors are 0.001 apart" with scenarios {
+test "a fit whose weak neighbors are 0.001 apart falls short" with scenarios {
   study = "--coldest 2.3 --hottest 2.302 --copies 6 --side 16 --sweeps 1 --rounds 10"
   with_tool(() => {
     expect run_command("{study} --fit 100 --trial-rounds 300").stdout == """
@@ -545,9 +549,7 @@ test "a fitted ladder that's given back prints the same, but for the line about 
   wanted: SmallFit,
 ) with scenarios {
   study = "--seed {seed} --side 4 --sweeps 1 --rounds 25"
-  fit = "--copies {copies} --coldest 1 --hottest 6 --fit {wanted.goal} "
-    + "--trial-rounds {wanted.trial_rounds} --max-copies {wanted.max_copies}"
-
+  fit = "--copies {copies} --coldest 1 --hottest 6 {wanted.options()}"
   with_tool(() => {
     fitted = run_command("{study} {fit}").stdout
     line = fitted.lines()[1]
@@ -560,9 +562,7 @@ test "a fitted ladder that's given back prints the same, but for the line about 
 test "if nobody survives a trial, no results are printed" with scenarios {
   study = "--side 8 --sweeps 5 --copies 4 --rounds 3 --fit 20 --trial-rounds 2000"
   with_tool(() => {
-    stderr = "   50.000 ms  worker 0 crashes\n"
-      + "tempering: every worker crashed for good before the last round\n"
-
+    stderr = "   50.000 ms  worker 0 crashes\n{nobody_left}\n"
     expect run_command("{study} --workers 1 --crash 0@50ms")
       == CommandResult { exit_code: 1, stderr }
   })
@@ -579,13 +579,17 @@ test "a wrong fit is refused, and so are its options without it" with scenarios 
   })
 }
 
+// The hosts in each line of the account that places the copies, as in "3 1 2 3".
+fn placements_in(stderr: Str) -> List<Text> {
+  placed = stderr.lines().filter_map(line => line.cut_text("places the copies on workers ").1)
+  placed.map(hosts => "{hosts}")
+}
+
 // The results are those of the same command with no slots, and the account has these placements.
 fn expect_placements(command: Str, slots: Int, expected: List<Text>) {
   result = run_command("{command} --slots {slots}")
   expect result.exit_code == 0 and result.stdout == run_command(command).stdout
-
-  placed = result.stderr.lines().filter_map(line => line.cut_text("the copies on workers ").1)
-  expect placed.map(hosts => "{hosts}") == expected
+  expect placements_in(result.stderr) == expected
 }
 
 test "a full worker is passed over, however fast it is" with scenarios {
@@ -597,7 +601,7 @@ test "a full worker is passed over, however fast it is" with scenarios {
   })
 }
 
-test "the tables of a run within its slots" with scenarios {
+test "a run within its slots prints the usual tables" with scenarios {
   with_tool(() => {
     expect run_command("--rounds 30 --speed 3=1000 --slots 3").stdout == """
       8 copies of a 16 x 16 grid, 30 rounds of 20 sweeps, seed 1, ordered start
@@ -637,13 +641,13 @@ test "slots hold after a crash, and after a change of speed" with scenarios {
   })
 }
 
-const growing_fit = "--side 12 --copies 3 --coldest 1.5 --hottest 3.5 --sweeps 3 --rounds 120 "
-  + "--warmup 30 --fit 25 --workers 3 --speed 1=20 --speed 2=1000"
+const fit_on_unequal_workers =
+  growing_fit + " --rounds 120 --warmup 30 --workers 3 --speed 1=20 --speed 2=1000"
 
 test "slots hold in each trial of a fit, and in its real run" with scenarios {
   with_tool(() => {
     trials: List<Text> = ["2 2 2", "2 1 2 2 1", "2 1 2 1 1 2 0", "2 1 2 0 1 2 0 1"]
-    expect_placements(growing_fit, 3, trials + ["2 1 2 0 1 2 0 1"])
+    expect_placements(fit_on_unequal_workers, 3, trials + ["2 1 2 0 1 2 0 1"])
   })
 }
 
@@ -674,7 +678,7 @@ test "a run that's left with too few slots still finishes, with the same results
     expect_placements("--rounds 30 --crash 0,1,2@5ms", 2, ["3 3 3 3 3 3 3 3"])
 
     trials: List<Text> = ["2 1 2 0 1", "2 1 2 0 1 2 0", "2 1 2 0 1 2 0 1"]
-    expect_placements(growing_fit, 1, trials + ["2 1 2 0 1 2 0 1"])
+    expect_placements(fit_on_unequal_workers, 1, trials + ["2 1 2 0 1 2 0 1"])
   })
 }
 
@@ -784,9 +788,7 @@ test "--csv moves all that's said beside the tables to standard error, and hides
   var study = "--seed {seed} --side 6 --sweeps 1 --start random --coldest 1 --hottest 4"
   study.add(" --copies {copies} --rounds {rounds}")
   if warmup is some(drawn) { study.add(" --warmup {Int(drawn) % rounds}") }
-  if wanted is some(fit) {
-    study.add(" --fit {fit.goal} --trial-rounds {fit.trial_rounds} --max-copies {fit.max_copies}")
-  }
+  if wanted is some(fit) { study.add(" {fit.options()}") }
 
   with_tool(() => {
     tables = run_command(study)
@@ -797,8 +799,7 @@ test "--csv moves all that's said beside the tables to standard error, and hides
 
 test "a cut that takes a worker beyond its slots is flagged" with scenarios {
   with_tool(() => {
-    command = "--rounds 100 --slots 2 --speed 3=1000 --cut 3@10ms..100ms"
-    result = run_command(command)
+    result = run_command("--rounds 100 --slots 2 --speed 3=1000 --cut 3@10ms..100ms")
     expect result.exit_code == 0
     expect result.stdout == """
       8 copies of a 16 x 16 grid, 100 rounds of 20 sweeps, seed 1, ordered start
@@ -832,11 +833,9 @@ test "a cut that takes a worker beyond its slots is flagged" with scenarios {
   })
 }
 
-test "so is a fit that outgrows the slots" with scenarios {
+test "a fit that outgrows the slots is flagged" with scenarios {
   with_tool(() => {
-    command = "--side 12 --copies 3 --coldest 1.5 --hottest 3.5 --sweeps 3 --rounds 30 "
-      + "--fit 25 --workers 3 --slots 1"
-    result = run_command(command)
+    result = run_command("{growing_fit} --rounds 30 --workers 3 --slots 1")
     expect result.exit_code == 0
     expect result.stdout == """
       8 copies of a 12 x 12 grid, 30 rounds of 3 sweeps, seed 1, ordered start
@@ -876,8 +875,8 @@ test "so is a fit that outgrows the slots" with scenarios {
 // The most copies that any line of the account gives one worker.
 fn most_placed(stderr: Str) -> Int {
   var most = 0
-  for line in stderr.lines() {
-    hosts = (line.cut_text("places the copies on workers ").1 else continue).words().list()
+  for placement in placements_in(stderr) {
+    hosts = placement.words().list()
     for host in hosts { most = max(most, hosts.count(other => other == host)) }
   }
 
@@ -893,9 +892,7 @@ test "the account ends with the line about slots just when a placement went beyo
   wanted: SmallFit?,
 ) with scenarios {
   var rng = random.new(seed), study = "--side 4 --sweeps 1 --copies {copies} --rounds 120"
-  if wanted is some(fit) {
-    study.add(" --fit {fit.goal} --trial-rounds {fit.trial_rounds} --max-copies {fit.max_copies}")
-  }
+  if wanted is some(fit) { study.add(" {fit.options()}") }
 
   for _ in 0..rng.below(4) {
     from = rng.below(20)
@@ -914,7 +911,7 @@ test "the account ends with the line about slots just when a placement went beyo
   })
 }
 
-test "when every worker crashes for good, the account tells how" with scenarios {
+test "if nobody survives, the account tells how, and nothing that comes later" with scenarios {
   later = each("", "--speed 1=20@300ms --cut 2@200ms..400ms --crash 0@500ms --fit 60 --csv")
   with_tool(() => {
     stderr = """
@@ -923,7 +920,7 @@ test "when every worker crashes for good, the account tells how" with scenarios 
         200.000 ms  worker 1 crashes
         200.000 ms  worker 2 crashes
         200.000 ms  worker 3 crashes
-      tempering: every worker crashed for good before the last round
+      {nobody_left}
 
       """
 
@@ -932,13 +929,13 @@ test "when every worker crashes for good, the account tells how" with scenarios 
   })
 }
 
-test "the line about slots comes between the last crash and the message" with scenarios {
+test "if nobody survives, the line about slots comes just before the message" with scenarios {
   with_tool(() => {
     expect run_command("--crash 0@100ms --crash 1,2,3@200ms --slots 2").stderr.lines().last_items(3)
       == [
         "  200.000 ms  worker 3 crashes",
         "Went beyond --slots 2: up to 3 copies were placed on one worker.",
-        "tempering: every worker crashed for good before the last round",
+        nobody_left,
       ]
   })
 }
@@ -953,9 +950,7 @@ test "a run that nobody survives has the account of one whose workers come back,
   var rng = random.new(seed), study = "--side 10 --sweeps 10 --copies 4 --rounds 200"
   if has_slots { study.add(" --slots 1") }
   if is_csv { study.add(" --csv") }
-  if wanted is some(fit) {
-    study.add(" --fit {fit.goal} --trial-rounds {fit.trial_rounds} --max-copies {fit.max_copies}")
-  }
+  if wanted is some(fit) { study.add(" {fit.options()}") }
 
   // These come before, between and after the crashes that last, and some at the same moment.
   for _ in 0..rng.below(6) {
@@ -982,7 +977,7 @@ test "a run that nobody survives has the account of one whose workers come back,
       stderr.add("Went beyond --slots 1: up to {most} copies were placed on one worker.\n")
     }
 
-    stderr.add("tempering: every worker crashed for good before the last round\n")
+    stderr.add("{nobody_left}\n")
     expect run_command(study + for_good) == CommandResult { exit_code: 1, stderr }
   })
 }

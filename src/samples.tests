@@ -20,3 +20,7 @@ pub data SmallFit { goal: Goal, trial_rounds: FewTrialRounds, max_copies: Little
 pub fn SmallFit.fit(self) -> Fit {
   Fit { goal: @goal, trial_rounds: @trial_rounds, max_copies: @max_copies }
 }
+
+pub fn SmallFit.options(self) -> Text {
+  "--fit {@goal} --trial-rounds {@trial_rounds} --max-copies {@max_copies}"
+}
