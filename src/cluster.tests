@@ -61,6 +61,11 @@ fn placements(done: Run) -> List<List<WorkerId>> {
   })
 }
 
+// For a test that cares how many copies each worker has, and not which.
+fn sorted_placements(done: Run) -> List<List<WorkerId>> {
+  placements(done).map(hosts => hosts.sorted())
+}
+
 test "a fast worker gets more copies, and gives them back when it slows down" {
   plan = timed_plan(2, rounds: 400)
   speed_changes: List<SpeedChange> = [
@@ -189,7 +194,7 @@ test "each side of a cut carries on with every copy, and they join up again" {
   cuts: List<Outage> = [Outage { workers: [2, 3], from: 5ms, until: 40ms }]
   done = run(plan, Scenario { network: Conditions { cuts } })
 
-  expect placements(done).map(hosts => hosts.sorted()) == [[0, 0, 1, 1], [2, 2, 3, 3], [0, 1, 2, 3]]
+  expect sorted_placements(done) == [[0, 0, 1, 1], [2, 2, 3, 3], [0, 1, 2, 3]]
   expect entries_of(done.ledger) == plain_run(plan.experiment, 300)
 }
 
@@ -294,15 +299,14 @@ test "each stage opens with its copies placed by speed, and none on a worker tha
   }
 
   done = run(fitted_plan(3), scenario)
-  expect placements(done).map(hosts => hosts.sorted())
-    == [[2, 2], [2, 2, 2], [1, 2, 2, 2, 2], [1, 2, 2, 2, 2]]
+  expect sorted_placements(done) == [[2, 2], [2, 2, 2], [1, 2, 2, 2, 2], [1, 2, 2, 2, 2]]
 }
 
 test "a trial that ends before the speeds are known is followed by a fair placement too" {
   plan = Plan { ..fitted_plan(3), fit: Fit { goal: 100, trial_rounds: 2, max_copies: 3 } }
   done = run(plan, Scenario { crashes: [Outage { workers: [2], from: 0s }] })
   expect trial_ends(done)[0] < 2ms
-  expect placements(done).map(hosts => hosts.sorted()) == [[0, 0, 1], [0, 0, 1]]
+  expect sorted_placements(done) == [[0, 0, 1], [0, 0, 1]]
 }
 
 test "a restarted worker learns the fitted ladder, and can then finish alone" {
@@ -346,15 +350,14 @@ test "workers go beyond their slots only while too few are up, and leftover grid
   }
 
   done = run(plan, scenario)
-  expect placements(done).map(hosts => hosts.sorted()) == [[2, 2, 3, 3], [0, 1, 2, 3]]
+  expect sorted_placements(done) == [[2, 2, 3, 3], [0, 1, 2, 3]]
   expect entries_of(done.ledger) == plain_run(plan.experiment, 300)
 }
 
 test "each stage opens within the slots, until the fit outgrows them" {
   plan = Plan { ..fitted_plan(2), slots: 2 }
   done = run(plan, Scenario { speed_changes: [SpeedChange { worker: 1, speed: 40 }] })
-  expect placements(done).map(hosts => hosts.sorted())
-    == [[1, 1], [0, 1, 1], [0, 0, 1, 1, 1], [0, 0, 1, 1, 1]]
+  expect sorted_placements(done) == [[1, 1], [0, 1, 1], [0, 0, 1, 1, 1], [0, 0, 1, 1, 1]]
 }
 
 test "waiting for a slow worker that slots keep in use takes few messages besides heartbeats" {
@@ -575,7 +578,7 @@ test "a job takes its spins times its sweeps over the speed, and a new speed wai
 test "the two sides of a cut that never ends never join up" {
   cuts: List<Outage> = [Outage { workers: [2, 3], from: 5ms }]
   done = run(timed_plan(4, rounds: 300), Scenario { network: Conditions { cuts } })
-  expect placements(done).map(hosts => hosts.sorted()) == [[0, 0, 1, 1], [2, 2, 3, 3]]
+  expect sorted_placements(done) == [[0, 0, 1, 1], [2, 2, 3, 3]]
 }
 
 test "among many workers, those that are really up get copies by their real speeds" {

@@ -1,12 +1,5 @@
-import ./cluster { Scenario }
 import ./experiment { Start }
-import ./samples { small_experiment }
-import ./worker { Plan }
-
-fn recorded(rounds: Int, start: Start = :random) -> Ledger {
-  experiment = small_experiment(start: start)
-  cluster.run(Plan { experiment, rounds, workers: 1 }, Scenario {}).ledger
-}
+import ./samples { recorded, small_experiment }
 
 // The Boltzmann average of `quantity(energy, magnetization)` over all 512 states of a 3 by 3 grid.
 fn exact_average(temperature: F64, quantity: fn(F64, F64) -> F64) -> F64 {
@@ -27,7 +20,7 @@ fn exact_average(temperature: F64, quantity: fn(F64, F64) -> F64) -> F64 {
 }
 
 test "every temperature's measurements are near the exact ones" {
-  ledger = recorded(10_000, each(Start.all))
+  ledger = recorded(small_experiment(start: each(Start.all)), 10_000)
   for rung in 0..4 {
     found = measure(ledger, 100, rung)
     t = found.temperature
@@ -44,7 +37,7 @@ test "every temperature's measurements are near the exact ones" {
 }
 
 test "the warm-up is left out" {
-  ledger = recorded(5)
+  ledger = recorded(small_experiment(), 5)
   for rung, entry in ledger.rounds[4].entries {
     found = measure(ledger, 4, rung)
     expect found.energy == F64(entry.reading.energy) / 9.0 and found.heat_capacity == 0.0

@@ -58,12 +58,13 @@ test "no placement is quicker, and balancing again moves nothing" (
   }
 }
 
-type FewSlots = Int where 1 <= it <= 6
+// From too few for five copies to more than they could fill.
+type TightOrAmpleSlots = Int where 1 <= it <= 6
 
 test "no placement is quicker without going further beyond the slots" (
   current: [Host; 5],
   times: [SmallTime; 3],
-  slots: FewSlots,
+  slots: TightOrAmpleSlots,
 ) {
   job_times: List<Int> = times.map(time => Int(time))
   hosts = placed_within(slots, current.map(host => WorkerId(host)), job_times)

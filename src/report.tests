@@ -1,16 +1,10 @@
-import ./cluster { Scenario }
 import ./experiment { Experiment, Start }
 import ./model { plain_run, plain_swap_share }
 import ./replica { Entry }
-import ./samples { FewCopies, small_experiment }
-import ./worker { Plan }
+import ./samples { FewCopies, recorded, small_experiment }
 
 // On both sides of the width of a journey's picture.
 type SomeRounds = Int where 1 <= it <= 120
-
-fn recorded(experiment: Experiment, rounds: Int) -> Ledger {
-  cluster.run(Plan { experiment, rounds, workers: 1 }, Scenario {}).ledger
-}
 
 // The rows of a table, without its title and its headings.
 fn cells(printed: Str) -> List<List<Text>> {

@@ -1,6 +1,9 @@
 // Experiments that are small enough for any test.
+import ./cluster { Scenario }
 import ./experiment { Experiment, Start }
 import ./fit { Fit, Goal }
+import ./ledger { Ledger }
+import ./worker { Plan }
 
 pub type FewCopies = Int where 2 <= it <= 6
 
@@ -10,6 +13,11 @@ pub fn small_experiment(
   start: Start = :random,
 ) -> Experiment {
   Experiment { seed, start, side: 3, sweeps: 1, copies, spacing: :geometric(2, 8) }
+}
+
+// What one worker records, with no faults.
+pub fn recorded(experiment: Experiment, rounds: Int) -> Ledger {
+  cluster.run(Plan { experiment, rounds, workers: 1 }, Scenario {}).ledger
 }
 
 type FewTrialRounds = Int where 2 <= it <= 24

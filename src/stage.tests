@@ -1,15 +1,12 @@
-import ./cluster { Scenario }
 import ./experiment { Spacing, Start }
 import ./model { plain_fit }
-import ./samples { FewCopies, SmallFit, small_experiment }
-import ./worker { Plan }
+import ./samples { FewCopies, SmallFit, recorded, small_experiment }
 
 // Does each trial as a run of its own.
 fn last_stage(given: Experiment, fit: Fit) -> Stage {
   var stage = Stage.first(given, fit)
   while stage.is_trial() {
-    plan = Plan { experiment: stage.experiment(), rounds: fit.trial_rounds, workers: 1 }
-    stage = stage.next(cluster.run(plan, Scenario {}).ledger)
+    stage = stage.next(recorded(stage.experiment(), fit.trial_rounds))
   }
 
   stage
