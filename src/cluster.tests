@@ -1,10 +1,9 @@
 // This file has the helpers, and the tests of the simulation itself. Those of what the workers do
 // in it have a file for each subject, such as cluster_recovery.tests.
 import random
-import ./experiment { Experiment, Start }
+import ./experiment { Experiment }
 import ./fit { Fit }
 import ./incidents { Outage }
-import ./placement { Slots }
 import ./samples { FewCopies, SmallFit, small_experiment }
 
 pub type FewWorkers = Int where 1 <= it <= 5

@@ -84,6 +84,28 @@ test "a short run prints its tables, or its CSV" with scenarios {
   })
 }
 
+test "a run of one round prints its tables, with nouns in the singular" with scenarios {
+  with_tool(() => {
+    result = run_command("--side 3 --copies 2 --rounds 1 --sweeps 1")
+    expect result.exit_code == 0
+    expect result.stdout == """
+      2 copies of a 3 x 3 grid, 1 round of 1 sweep, seed 1, ordered start
+
+      Measurements per spin, after 0 rounds of warm-up
+      rung  temperature   energy  magnetization  heat capacity  susceptibility  swaps up
+         0       1.8000  -2.0000         1.0000         0.0000          0.0000      100%
+         1       3.0000  -2.0000         1.0000         0.0000          0.0000         -
+      Too few rounds to tell whether the rungs have settled.
+
+      Journeys, from ▁ (coldest) to █ (hottest)
+      copy  last rung  swaps  round trips  rung over time
+         0          1      1            0  ▁█
+         1          0      1            0  █▁
+
+      """
+  })
+}
+
 test "a longer run has round trips, and pictures that sample its rounds" with scenarios {
   with_tool(() => {
     expect run_command("--side 4 --copies 4 --sweeps 3 --rounds 69 --start random").stdout == """
@@ -162,6 +184,26 @@ test "a run measures the temperatures that the researcher lists" with scenarios 
          1          1     20            0  ▃▃▆▆▃▆▆▃▆▆▃▁▁▁▁▁▁▁▁▁▁▁▁▁▁▁▁▁▁▃▆▆▃▆▆▃▃▆▃▃▆▃▃▆▃▃▆▃
          2          3     17            0  ▆▆▃▃▆▃▃▆▃▃▆▃▃▆▆▃▆▆▃▆▆▃▆▆▃▃██████████████████████
          3          2     15            0  ██████████████████████████▆▃▃▆▃▃▆▃▃▆▆▃▆▆▃▆▆▃▆▆▃▆
+
+      """
+  })
+}
+
+test "the largest seed runs on the smallest grid, at the extremes of temperature" with scenarios {
+  study = "--seed 18446744073709551615 --side 2 --temperatures 0.001,1000000"
+  with_tool(() => {
+    result = run_command("{study} --rounds 4 --sweeps 1 --start random --csv")
+    expect result.exit_code == 0
+    expect result.stdout == """
+      round,rung,temperature,copy,energy,magnetization,next_rung
+      0,0,0.001000,0,-8,4,0
+      0,1,1000000.000000,1,0,0,1
+      1,0,0.001000,0,-8,4,0
+      1,1,1000000.000000,1,0,0,1
+      2,0,0.001000,0,-8,4,1
+      2,1,1000000.000000,1,-8,4,0
+      3,0,0.001000,1,-8,4,0
+      3,1,1000000.000000,0,0,2,1
 
       """
   })

@@ -25,6 +25,31 @@ test "the account tells what happened to the workers" with scenarios {
   })
 }
 
+test "a lone worker that restarts does the whole run again, and the account has the time"
+    with scenarios {
+  study = "--side 10 --sweeps 10 --copies 2 --rounds 5"
+  with_tool(() => {
+    result = run_command("{study} --workers 1 --crash 0@350us..1s --csv")
+    expect result.exit_code == 0
+    expect result.stdout == """
+      round,rung,temperature,copy,energy,magnetization,next_rung
+      0,0,1.800000,0,-184,96,0
+      0,1,3.000000,1,-68,20,1
+      1,0,1.800000,0,-200,100,0
+      1,1,3.000000,1,-44,-6,1
+      2,0,1.800000,0,-184,96,0
+      2,1,3.000000,1,-92,-38,1
+      3,0,1.800000,0,-172,92,0
+      3,1,3.000000,1,-112,48,1
+      4,0,1.800000,0,-192,98,0
+      4,1,3.000000,1,-60,14,1
+
+      """
+
+    expect result.stderr.contains("Finished in 1001.000 ms of simulated time")
+  })
+}
+
 fn news_of_cuts(cuts: Str) -> List<Text> {
   lines = run_command("--copies 4 --sweeps 4 --rounds 200 {cuts}").stderr.lines()
   lines.filter(line => line.contains(" is ")).map(line => "{line.trim()}")

@@ -68,6 +68,82 @@ test "with --csv, standard error names the rungs that rarely swap" with scenario
   })
 }
 
+test "with --csv, standard error names the rungs that have not settled" with scenarios {
+  with_tool(() => {
+    result = run_command("--seed 2 --side 6 --copies 3 --rounds 21 --sweeps 3 --warmup 1 --csv")
+    expect result.exit_code == 0
+    expect result.stdout == """
+      round,rung,temperature,copy,energy,magnetization,next_rung
+      0,0,1.800000,0,-64,34,0
+      0,1,2.323790,1,-44,28,1
+      0,2,3.000000,2,-60,32,2
+      1,0,1.800000,0,-72,36,0
+      1,1,2.323790,1,-24,16,1
+      1,2,3.000000,2,-12,10,2
+      2,0,1.800000,0,-72,36,0
+      2,1,2.323790,1,-56,32,1
+      2,2,3.000000,2,-36,16,2
+      3,0,1.800000,0,-64,34,0
+      3,1,2.323790,1,-60,32,1
+      3,2,3.000000,2,-8,-8,2
+      4,0,1.800000,0,-60,32,0
+      4,1,2.323790,1,-36,22,1
+      4,2,3.000000,2,-16,6,2
+      5,0,1.800000,0,-72,36,0
+      5,1,2.323790,1,-64,34,2
+      5,2,3.000000,2,-44,-20,1
+      6,0,1.800000,0,-72,36,0
+      6,1,2.323790,2,-44,-24,1
+      6,2,3.000000,1,-20,18,2
+      7,0,1.800000,0,-64,34,0
+      7,1,2.323790,2,-72,-36,1
+      7,2,3.000000,1,-56,32,2
+      8,0,1.800000,0,-48,28,1
+      8,1,2.323790,2,-64,-34,0
+      8,2,3.000000,1,-40,24,2
+      9,0,1.800000,2,-72,-36,0
+      9,1,2.323790,0,-56,32,1
+      9,2,3.000000,1,-48,28,2
+      10,0,1.800000,2,-72,-36,1
+      10,1,2.323790,0,-72,36,0
+      10,2,3.000000,1,-56,28,2
+      11,0,1.800000,0,-64,34,0
+      11,1,2.323790,2,-60,-32,1
+      11,2,3.000000,1,-12,8,2
+      12,0,1.800000,0,-72,36,0
+      12,1,2.323790,2,-56,-32,1
+      12,2,3.000000,1,-36,-24,2
+      13,0,1.800000,0,-64,34,0
+      13,1,2.323790,2,-60,-32,1
+      13,2,3.000000,1,-16,-18,2
+      14,0,1.800000,0,-72,36,0
+      14,1,2.323790,2,-48,-28,1
+      14,2,3.000000,1,-24,-8,2
+      15,0,1.800000,0,-60,32,0
+      15,1,2.323790,2,-72,-36,1
+      15,2,3.000000,1,-28,2,2
+      16,0,1.800000,0,-72,36,1
+      16,1,2.323790,2,-72,-36,0
+      16,2,3.000000,1,-32,14,2
+      17,0,1.800000,2,-72,-36,0
+      17,1,2.323790,0,-56,32,1
+      17,2,3.000000,1,-40,22,2
+      18,0,1.800000,2,-72,-36,0
+      18,1,2.323790,0,-56,30,1
+      18,2,3.000000,1,-20,18,2
+      19,0,1.800000,2,-72,-36,0
+      19,1,2.323790,0,-56,32,1
+      19,2,3.000000,1,-8,-6,2
+      20,0,1.800000,2,-64,-34,0
+      20,1,2.323790,0,-60,32,1
+      20,2,3.000000,1,-20,2,2
+
+      """
+
+    expect result.stderr.contains("Rungs that have not settled: 1. Try more --rounds or --sweeps.")
+  })
+}
+
 // The lines below the heading that aren't part of a table. So a new kind of warning is one too.
 fn remarks_in(stdout: Str) -> Text {
   var found = ""

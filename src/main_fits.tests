@@ -77,6 +77,34 @@ test "a fit that runs out of room falls short" with scenarios {
   })
 }
 
+test "a ladder that starts longer than --max-copies is kept whole, and falls short" with scenarios {
+  study = "--seed 2 --side 6 --copies 4 --sweeps 3 --rounds 6"
+  with_tool(() => {
+    result = run_command("{study} --fit 90 --trial-rounds 20 --max-copies 2")
+    expect result.exit_code == 0
+    expect result.stdout == """
+      4 copies of a 6 x 6 grid, 6 rounds of 3 sweeps, seed 2, ordered start
+      Fit fell short in 1 trial: --temperatures 1.800,2.134,2.530,3.000
+
+      Measurements per spin, after 0 rounds of warm-up
+      rung  temperature   energy  magnetization  heat capacity  susceptibility  swaps up
+         0       1.8000  -1.8704         0.9630         0.2020          0.0343       67%
+         1       2.1340  -1.6111         0.8889         0.7076          0.1388       33%
+         2       2.5300  -1.2222         0.7130         0.4629          0.0939       33%
+         3       3.0000  -0.9074         0.5741         0.2209          0.2428         -
+      Too few rounds to tell whether the rungs have settled.
+
+      Journeys, from ▁ (coldest) to █ (hottest)
+      copy  last rung  swaps  round trips  rung over time
+         0          0      2            0  ▁▃▃▁▁▁▁
+         1          2      3            0  ▃▁▁▃▃▃▆
+         2          3      1            0  ▆▆▆████
+         3          1      2            0  ███▆▆▆▃
+
+      """
+  })
+}
+
 test "a fit whose weak neighbors are 0.001 apart falls short" with scenarios {
   study = "--coldest 2.3 --hottest 2.302 --copies 6 --side 16 --sweeps 1 --rounds 10"
   with_tool(() => {

@@ -54,6 +54,16 @@ test "if nobody survives, the line about slots comes just before the message" wi
   })
 }
 
+test "if nobody survives, --csv prints no rows and still has the line about slots" with scenarios {
+  with_tool(() => {
+    result = run_command("--slots 2 --crash 0@100ms --crash 1,2,3@200ms --csv")
+    expect result.exit_code == 1 and result.stdout == ""
+    expect result.stderr.contains(
+      "Went beyond --slots 2: up to 3 copies were placed on one worker."
+    )
+  })
+}
+
 test "a run that nobody survives has the account of one whose workers come back, up to then" (
   seed: u64,
   wanted: SmallFit?,

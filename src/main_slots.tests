@@ -101,8 +101,9 @@ test "a run that's left with too few slots still finishes, with the same results
   })
 }
 
+const too_few = "--workers times --slots has to be at least the number of copies"
+
 test "a wrong number of slots is refused, and so are too few for the copies" with scenarios {
-  too_few = "--workers times --slots has to be at least the number of copies"
   with_tool(() => {
     for slots in ["0", "-1", "2.5", "many", "1000001"] {
       expect_refusal("--slots={slots}", "--slots")
@@ -112,6 +113,13 @@ test "a wrong number of slots is refused, and so are too few for the copies" wit
     expect_refusal("--copies 9 --slots 2", too_few)
     expect_refusal("--copies 9 --slots 2 --fit 20", too_few)
     expect_refusal("--temperatures 1,2,3 --workers 2 --slots 1", too_few)
+  })
+}
+
+test "a fitted ladder that outgrew the slots is refused if it's given back" with scenarios {
+  ladder = "--temperatures 1.500,1.895,2.093,2.291,2.442,2.593,2.895,3.500"
+  with_tool(() => {
+    expect_refusal("--side 12 --sweeps 3 --rounds 30 {ladder} --workers 3 --slots 1", too_few)
   })
 }
 
@@ -148,6 +156,42 @@ test "a cut that takes a worker beyond its slots is flagged" with scenarios {
 
     expect result.stderr.lines().last()
       == "Went beyond --slots 2: up to 8 copies were placed on one worker."
+  })
+}
+
+test "losing every message takes a worker beyond its slots, which is flagged" with scenarios {
+  study = "--side 4 --copies 5 --sweeps 2 --rounds 4"
+  with_tool(() => {
+    result = run_command("{study} --workers 3 --loss 100 --slots 2 --csv")
+    expect result.exit_code == 0
+    expect result.stdout == """
+      round,rung,temperature,copy,energy,magnetization,next_rung
+      0,0,1.800000,0,-32,16,1
+      0,1,2.045195,1,-32,16,0
+      0,2,2.323790,2,-24,14,3
+      0,3,2.640335,3,-16,10,2
+      0,4,3.000000,4,-16,10,4
+      1,0,1.800000,1,-32,16,0
+      1,1,2.045195,0,-32,16,1
+      1,2,2.323790,3,-8,0,2
+      1,3,2.640335,2,-8,-6,4
+      1,4,3.000000,4,-16,12,3
+      2,0,1.800000,1,-20,12,1
+      2,1,2.045195,0,-24,14,0
+      2,2,2.323790,3,-12,-6,3
+      2,3,2.640335,4,-24,14,2
+      2,4,3.000000,2,-12,-6,4
+      3,0,1.800000,0,-32,16,0
+      3,1,2.045195,1,-32,16,1
+      3,2,2.323790,4,-24,14,2
+      3,3,2.640335,3,-12,-2,4
+      3,4,3.000000,2,-32,-16,3
+
+      """
+
+    expect result.stderr.contains(
+      "Went beyond --slots 2: up to 5 copies were placed on one worker."
+    )
   })
 }
 
