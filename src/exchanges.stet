@@ -1,20 +1,9 @@
 // How a worker takes its copies through a round.
 part of worker
 
-// Repeats begin this many heartbeats before a round's sweeps can be over, so that what was lost is
-// mostly made good by then.
-const head_start = 4
-
 fn Worker.next_job(self) -> Job? {
   id = try @current.holdings.next_to_sweep()
   Job { stage: @stage().number, id, round: @current.holdings.grid_rounds[id] }
-}
-
-fn Worker.has_backlog(self, job_time: JobTime) -> Bool {
-  owed = @current.holdings.due_by(@open_round())
-
-  // The job in hand may be about to end.
-  job_time * 1us * (owed - 1) > @timing.heartbeat * head_start
 }
 
 fn Worker.finish(edit self, job: Job) {
@@ -35,18 +24,6 @@ fn Worker.negotiate(edit self, id: CopyId) {
   } else if offer.round == @open_round() {
     @send_offer(offer)
     @settle_if_offered(id)
-  }
-}
-
-// Says again all that a copy has said in the open round. A copy that has settled and moved on still
-// repeats its offer, since its partner may never have got it.
-fn Worker.repeat(edit self, id: CopyId) {
-  last_outcome = copy @replica(id).last_outcome
-  if last_outcome is some(outcome) and outcome.round == @open_round() {
-    @send_offer(outcome.offer())
-    @send(@peers.keeper(), :outcome(Frozen.of(outcome)))
-  } else {
-    @negotiate(id)
   }
 }
 
@@ -78,6 +55,11 @@ fn Worker.collect(edit self, outcome: Outcome) {
   round = @current.ledger.report(outcome) else return
   @broadcast(:rounds([round]))
   @record([round])
+}
+
+fn Worker.ask_for_rounds(edit self) {
+  ahead = @peers.furthest_past(@stage().number, @open_round(), peer => peer.open_round) else return
+  @send(ahead, :want_rounds(@open_round()))
 }
 
 // A round can overtake those before it, and then it waits for them.

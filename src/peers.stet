@@ -67,19 +67,9 @@ pub fn Peers.update(edit self, from: WorkerId, status: Frozen<Status>) {
   @peers[from].status = status
 }
 
-fn Peers.seems_up(self, id: WorkerId) -> Bool {
-  id == @own_id or @peers[id].silent_beats <= patience
-}
+pub fn Peers.silent_beats(self, id: WorkerId) -> Size { @peers[id].silent_beats }
 
-// The others that have missed a heartbeat, though they still seem to be up.
-pub fn Peers.overdue(self) -> List<WorkerId> {
-  var found = List<WorkerId>()
-  for id, peer in @peers {
-    if id != @own_id and 1 < peer.silent_beats <= patience { found.push(id) }
-  }
-
-  found
-}
+pub fn Peers.seems_up(self, id: WorkerId) -> Bool { id == @own_id or @silent_beats(id) <= patience }
 
 // The lowest-numbered worker that seems to be up.
 pub fn Peers.keeper(self) -> WorkerId {
@@ -132,16 +122,26 @@ pub fn Peers.candidates(self) -> List<Candidate>? {
   candidates
 }
 
-pub fn Peers.any_has_backlog(self, stage: Size) -> Bool {
-  @furthest_past(stage, 0, status => Int(status.has_backlog)) is not none
+// What a worker last told, if it seems to be up and was then in this stage.
+fn Peers.status_in(self, stage: Size, id: WorkerId) -> read Status? {
+  status = try @peers[id].status
+  if @seems_up(id) and status.stage == stage { status.value } else { none }
+}
+
+// Whether something is true of any worker in a stage that seems to be up.
+pub fn Peers.any_status(self, stage: Size, is_true: fn(Status) -> Bool) -> Bool {
+  for id in 0..@peers.size {
+    if @status_in(stage, id) is some(status) and is_true(status) { return true }
+  }
+
+  false
 }
 
 // Finds the worker that has got furthest in a stage by some measure, if that's further than `own`.
 pub fn Peers.furthest_past(self, stage: Size, own: Int, progress: fn(Status) -> Int) -> WorkerId? {
   var best = own, found: WorkerId? = none
-  for id, peer in @peers {
-    status = peer.status else continue
-    if @seems_up(id) and status.stage == stage and progress(status) > best {
+  for id in 0..@peers.size {
+    if @status_in(stage, id) is some(status) and progress(status) > best {
       best = progress(status)
       found = id
     }

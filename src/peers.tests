@@ -55,3 +55,15 @@ test "the worker to catch up from is the furthest of those that seem to be up" {
   expect peers.furthest_past(0, 9, status => status.open_round) is none
   expect peers.furthest_past(1, 3, status => status.open_round) is none
 }
+
+test "a status only counts in its own stage, and while its worker seems to be up" {
+  var peers = Peers.new(0, 3)
+  peers.tell(2, 7)
+  peers.beat_times(5)
+  expect peers.any_status(0, status => status.job_time == 7)
+  expect not peers.any_status(0, status => status.job_time == 8)
+  expect not peers.any_status(1, _ => true)
+
+  peers.beat()
+  expect not peers.any_status(0, _ => true)
+}

@@ -4,15 +4,17 @@
 // at once. One worker, the keeper, collects the outcomes and announces the completed round, which
 // tells each copy where to find its next partner.
 //
-// Nothing is acknowledged. At each heartbeat a worker repeats what a stalled round may be missing,
-// and asks for what others have and it lacks.
+// Any message may be lost. So at each heartbeat a worker asks for the rounds and grids that others
+// have and it lacks, and repeats what a stalled round may be missing. While a round is only waiting
+// for a long queue of sweeps, it holds off those repeats, and pings overdue workers instead (see
+// repeats.stet).
 //
 // Any worker can be the keeper, and so can several at once. They need no election, since all of
 // them can only record the same rounds (see undisturbed.stet).
 //
 // With a fit, the workers go through each trial in that way, and then the real run. The keeper
 // opens each new stage. A worker leaves its own as soon as it hears of a later one.
-part exchanges, hosting, openings
+part exchanges, hosting, openings, repeats
 
 import ./experiment { CopyId, Experiment, Rung }
 import ./fit { Fit }
@@ -24,9 +26,6 @@ import ./peers { Peers }
 import ./placement { JobTime, Placement, Slots, WorkerId, rebalanced }
 import ./replica { Offer, Outcome, Replica }
 import ./stage { Stage }
-
-// Enough that an answer nearly always comes in time, even if half of all messages are lost.
-const pings_per_beat = 8
 
 pub type WorkerCount = Int where 1 <= it <= 1_000_000
 pub type RoundCount = Int where it >= 1
@@ -194,11 +193,16 @@ fn Worker.beat(edit self, job_time: JobTime) {
   @age_handovers()
   if @peers.keeper() == @id { @rebalance() }
 
-  stage = @stage().number
-  open_round = @open_round()
+  @send_status(job_time)
+  @ask_for_rounds()
+  @ask_for_grids()
+  @repeat_or_hold_off()
+}
+
+fn Worker.send_status(edit self, job_time: JobTime) {
   status = Message.status(Frozen.of(Status {
-    stage,
-    open_round,
+    stage: @stage().number,
+    open_round: @open_round(),
     job_time,
     has_backlog: @has_backlog(job_time),
     placement: @placement(),
@@ -207,31 +211,6 @@ fn Worker.beat(edit self, job_time: JobTime) {
 
   @send(@id, status)
   @broadcast(status)
-
-  if @peers.furthest_past(stage, open_round, peer => peer.open_round) is some(ahead) {
-    @send(ahead, :want_rounds(open_round))
-  }
-
-  @ask_for_grids()
-
-  // A round that's waiting for somebody's sweeps hasn't stalled.
-  if @peers.any_has_backlog(stage) {
-    @ping_overdue()
-  } else if @current.round_at_last_beat == open_round {
-    for id in copy @current.holdings.hosted { @repeat(id) }
-  }
-
-  @current.round_at_last_beat = open_round
-}
-
-// With no repeats going round, a few lost heartbeats would be enough to move copies. So the keeper
-// checks on the others, and they check on it.
-fn Worker.ping_overdue(edit self) {
-  keeper = @peers.keeper()
-  for id in @peers.overdue() {
-    if keeper != @id and keeper != id { continue }
-    for _ in 0..pings_per_beat { @send(id, :ping) }
-  }
 }
 
 // A worker talks to itself by messages too, so a partner on the same worker is no special case.
