@@ -1,8 +1,8 @@
 // The copies that one worker holds in one stage, and the placement that it goes by.
 //
 // A round with a slow worker in it can last for thousands of heartbeats, and it would be slow to
-// look up every copy at each of them. So three fields restate `placement` and `replicas`. Those two
-// only change in `place` and `store`, and the claims below make sure that the three keep up.
+// look up every copy at each of them. So three fields restate `placement` and `replicas`. Only this
+// module can change any of them, and a change that leaves one behind breaks the type's claims.
 import ./experiment { CopyId, Experiment }
 import ./placement { Placement, WorkerId }
 import ./replica { Offer, Outcome, Replica }
@@ -77,15 +77,17 @@ pub fn Holdings.store(edit self, take replica: Replica) {
 }
 
 pub fn Holdings.sweep(edit self, id: CopyId) {
-  var replica = @replica(id).snapshot()
+  edit replica = @replicas.get(id) else panic("a copy that was given a job has a grid")
   replica.sweep()
-  @store(replica)
+  @due.swap_remove(id)
 }
 
 pub fn Holdings.settle(edit self, id: CopyId, offer: Offer) -> Outcome {
-  var replica = @replica(id).snapshot()
+  is_hosting = @is_hosting(id)
+  edit replica = @replicas.get(id) else panic("a copy that has made an offer has a grid")
   outcome = replica.settle(offer)
-  @store(replica)
+  @grid_rounds[id] = replica.round
+  if is_hosting and is_ready_to_sweep(replica, @round_count) { @due.add(id) }
   outcome
 }
 

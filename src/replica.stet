@@ -81,7 +81,7 @@ pub fn Replica.new(experiment: Experiment, id: CopyId) -> Replica {
 pub fn Replica.has_swept(self) -> Bool { @reading is not none }
 pub fn Replica.partner(self) -> Rung { swap.partner(@experiment, @round, @rung) }
 
-// The copy as it is now, to send or to work on.
+// The copy as it is now, for a message.
 pub fn Replica.snapshot(self) -> Replica {
   // However large the grid is, any number of these can be on their way.
   claim never allocates
