@@ -5,27 +5,27 @@ import ./placement { Slots, WorkerId }
 // The simulated clock stops here, and things go on happening in order.
 const end_of_time = Duration.from_seconds(Int.max_value())
 
-pub fn account(run: Run, slots: Slots?) -> Text {
-  var lines = run.log.map(timed_line)
+// A run that nobody survived has no totals.
+pub fn account(log: [LogEntry], totals: [Text], slots: Slots?) -> Text {
+  var lines = log.map(timed_line)
+  lines.extend(totals)
+  if slots_line(log, slots) is some(line) { lines.push(line) }
+  lines.join("\n")
+}
+
+pub fn totals(run: Run) -> List<Text> {
   traffic = run.traffic
   var needed = run.ledger.rounds.size * run.ledger.experiment.copies
   for entry in run.log {
     if entry.news is :ended(trial) { needed += trial.rounds * trial.copies }
   }
 
-  lines.push("Finished in {time_text(run.time)} of simulated time")
-  lines.push("Jobs by worker: {spaced(run.jobs)} ({run.jobs.sum() - needed} done again)")
-  lines.push("Messages: {traffic.sent} sent, {traffic.lost} lost, {traffic.duplicated} duplicated")
-  lines.push("Grids sent: {traffic.grids}, as backups or to new hosts")
-  if slots_line(run.log, slots) is some(line) { lines.push(line) }
-  lines.join("\n")
-}
-
-// A run that nobody survived has no totals.
-pub fn unfinished_account(log: [LogEntry], slots: Slots?) -> Text {
-  var lines = log.map(timed_line)
-  if slots_line(log, slots) is some(line) { lines.push(line) }
-  lines.join("\n")
+  [
+    "Finished in {time_text(run.time)} of simulated time",
+    "Jobs by worker: {spaced(run.jobs)} ({run.jobs.sum() - needed} done again)",
+    "Messages: {traffic.sent} sent, {traffic.lost} lost, {traffic.duplicated} duplicated",
+    "Grids sent: {traffic.grids}, as backups or to new hosts",
+  ]
 }
 
 fn timed_line(entry: LogEntry) -> Text {

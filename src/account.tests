@@ -15,7 +15,7 @@ test "the account gives each figure of the run" {
     traffic: Traffic { sent: 70, lost: 20, duplicated: 6, grids: 3 },
   }
 
-  expect account(run, none).lines() == [
+  expect account(run.log, totals(run), none).lines() == [
     "    2.005 ms  worker 1 crashes",
     "Finished in 1234.567 ms of simulated time",
     "Jobs by worker: 9 8 (5 done again)",
@@ -27,7 +27,8 @@ test "the account gives each figure of the run" {
 test "the account tells when each trial ends, and its totals include the trials" {
   fit = Fit { goal: 100, trial_rounds: 50, max_copies: 3 }
   plan = Plan { experiment: small_experiment(copies: 2), rounds: 10, workers: 1, fit }
-  expect account(cluster.run(plan, Scenario {}), none).lines()[..6] == [
+  run = cluster.run(plan, Scenario {})
+  expect account(run.log, totals(run), none).lines()[..6] == [
     "    0.100 ms  worker 0 ends trial 1, with 2 copies",
     "    0.100 ms  worker 0 places the copies on workers 0 0 0",
     "    0.250 ms  worker 0 ends trial 2, with 3 copies",

@@ -4,10 +4,10 @@
 // couldn't be written.
 import cli
 import io
-import ./account { account, unfinished_account }
 import ./cluster
 import ./options { Options }
 import ./output
+import ./standard_error
 
 fn main() -> u8 {
   claim before cluster.run(plan, scenario) {
@@ -29,15 +29,14 @@ fn main() -> u8 {
 
   options = cli.read<Options>("tempering") catch e { return cli.report(e) }
   run = cluster.run(options.plan(), options.scenario()) catch e {
-    io.print_error(unfinished_account(e.log, options.slots))
-    return io.report(1, "tempering: every worker crashed for good before the last round")
+    io.print_error(standard_error.after_last_crash(options, e.log))
+    return 1
   }
 
   output.print(options, run.stage.fitted(), run.ledger) catch e {
-    return io.report(3, "tempering: the results are incomplete: {e}")
+    return io.report(3, standard_error.after_failed_write(e))
   }
 
-  remarks = output.left_out(options, run.stage.fitted(), run.ledger)
-  io.print_error("{remarks}\n{account(run, options.slots)}")
+  io.print_error(standard_error.after_results(options, run))
   0
 }

@@ -1,6 +1,6 @@
 // What the command tells of its workers on standard error.
 import server/scenarios { run_command }
-import ./account { account }
+import ./account { account, totals }
 import ./cluster { Scenario }
 import ./incidents { Outage, SpeedChange }
 import ./main { small_study, with_tool }
@@ -77,7 +77,8 @@ test "the command runs the very faults that it was given" with scenarios {
   network = "--network-seed 9 --latency 150us --loss 7 --duplicates 40 --cut 2@30ms"
   with_tool(() => {
     told = run_command("{study} {network} --workers 3 --speed 1=2@1ms --crash 0@3ms..20ms").stderr
-    expect told == "\n{account(cluster.run(plan, scenario), none)}\n"
+    run = cluster.run(plan, scenario)
+    expect told == "\n{account(run.log, totals(run), none)}\n"
     expect told.contains("worker 2 is cut off")
   })
 }

@@ -29,12 +29,6 @@ pub fn print(options: Options, fitted: Fitted?, record: Ledger) fails io.Error {
   })
 }
 
-// The lines that the CSV has no place for, which go to standard error.
-pub fn left_out(options: Options, fitted: Fitted?, record: Ledger) -> Text {
-  if not options.csv { return "" }
-  report.fit_line(fitted) + report.warnings(record, options.warmup_rounds())
-}
-
 // It goes out a round at a time, since the whole text may be large.
 fn print_csv(record: Ledger) fails io.Error {
   claim if succeeds { io.printed() == csv(record) }
