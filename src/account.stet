@@ -1,6 +1,6 @@
 // How the run went for the workers, as text.
 import ./cluster { LogEntry, News, Run }
-import ./placement { Slots, WorkerId }
+import ./placement { Slots, WorkerId, copies_on }
 
 // The simulated clock stops here, and things go on happening in order.
 const end_of_time = Duration.from_seconds(Int.max_value())
@@ -43,14 +43,14 @@ fn slots_line(log: [LogEntry], slots: Slots?) -> Text? {
 fn most_beyond(log: [LogEntry], slots: Slots) -> Int? {
   claim every entry in log {
     if entry.news is :placed(placement) {
-      every worker: WorkerId { placement.copies_on(worker) <= (result else slots) }
+      every worker: WorkerId { copies_on(placement.hosts, worker) <= (result else slots) }
     }
   }
 
   claim if result is some(most) {
     most > slots and any entry in log {
       entry.news is :placed(placement)
-        and any worker in placement.hosts { placement.copies_on(worker) == most }
+        and any worker in placement.hosts { copies_on(placement.hosts, worker) == most }
     }
   }
 

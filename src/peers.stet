@@ -2,7 +2,9 @@
 //
 // It can be wrong about who's up. That wastes work and may overfill slots, but changes no result.
 import ./messages { Status }
-import ./placement { Candidate, JobTime, Slots, WorkerId, has_room, is_in_order, keeps_to_slots }
+import ./placement {
+  Candidate, JobTime, Slots, WorkerId, copies_on, has_room, is_in_order, keeps_to_slots,
+}
 
 // How many heartbeats a worker may miss before it's taken for down.
 const patience = 5
@@ -50,11 +52,11 @@ spec fn Peers.is_fair_between(
 ) -> Bool {
   time_a = @told_time(a) else return false
   time_b = @told_time(b) else return false
-  load_a = hosts.count(host => host == a)
-  load_b = hosts.count(host => host == b)
-  (not has_room(load_b, slots) or load_a * time_a <= (load_b + 1) * time_b)
-    and (time_a <= time_b or load_a <= load_b)
-    and keeps_to_slots(load_a, load_b, slots)
+  on_a = copies_on(hosts, a)
+  on_b = copies_on(hosts, b)
+  (not has_room(on_b, slots) or on_a * time_a <= (on_b + 1) * time_b)
+    and (time_a <= time_b or on_a <= on_b)
+    and keeps_to_slots(on_a, on_b, slots)
 }
 
 pub fn Peers.beat(edit self) {

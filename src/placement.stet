@@ -30,19 +30,18 @@ pub fn Placement.supersedes(self, other: Placement) -> Bool {
   if @version != other.version { @version > other.version } else { @hosts > other.hosts }
 }
 
-pub spec fn Placement.copies_on(self, worker: WorkerId) -> Int {
-  @hosts.count(host => host == worker)
+pub spec fn copies_on(hosts: [WorkerId], worker: WorkerId) -> Int {
+  hosts.count(host => host == worker)
 }
 
 pub fn Placement.most_on_one_worker(self) -> Int {
-  claim every worker: WorkerId { @copies_on(worker) <= result }
-  claim result == 0 or any worker in @hosts { @copies_on(worker) == result }
+  claim every worker: WorkerId { copies_on(@hosts, worker) <= result }
+  claim result == 0 or any worker in @hosts { copies_on(@hosts, worker) == result }
 
   var counts = Map<WorkerId, Int>(), most = 0
   for at, worker in @hosts {
     invariant every id: WorkerId {
-      (counts.get(id) else 0) == @hosts[..at].count(host => host == id)
-        and (counts.get(id) else 0) <= most
+      (counts.get(id) else 0) == copies_on(@hosts[..at], id) and (counts.get(id) else 0) <= most
     }
 
     invariant most == 0 or any id in @hosts { (counts.get(id) else 0) == most }
@@ -53,10 +52,6 @@ pub fn Placement.most_on_one_worker(self) -> Int {
   }
 
   most
-}
-
-pub spec fn load(hosts: [WorkerId], worker: Candidate) -> Int {
-  hosts.count(host => host == worker.id)
 }
 
 pub spec fn has_room(copies: Int, slots: Slots?) -> Bool {
@@ -92,8 +87,8 @@ pub fn rebalanced(current: [WorkerId], candidates: [Candidate], slots: Slots?) -
   // Nobody with room would finish one more copy sooner than anybody finishes what they have.
   claim every a in candidates {
     every b in candidates {
-      if has_room(load(result, b), slots) {
-        load(result, a) * a.job_time <= (load(result, b) + 1) * b.job_time
+      if has_room(copies_on(result, b.id), slots) {
+        copies_on(result, a.id) * a.job_time <= (copies_on(result, b.id) + 1) * b.job_time
       }
     }
   }
@@ -101,18 +96,20 @@ pub fn rebalanced(current: [WorkerId], candidates: [Candidate], slots: Slots?) -
   // A slower worker never has more copies than a faster one.
   claim every a in candidates {
     every b in candidates {
-      if a.job_time > b.job_time { load(result, a) <= load(result, b) }
+      if a.job_time > b.job_time { copies_on(result, a.id) <= copies_on(result, b.id) }
     }
   }
 
   // Nobody is overfull while another has room, and any extra copies are spread evenly.
   claim every a in candidates {
-    every b in candidates { keeps_to_slots(load(result, a), load(result, b), slots) }
+    every b in candidates {
+      keeps_to_slots(copies_on(result, a.id), copies_on(result, b.id), slots)
+    }
   }
 
-  // If there are slots enough, nobody takes one that belongs to another research group.
+  // If there are slots enough, nobody goes beyond them.
   claim if slots is some(limit) and current.size <= candidates.size * limit {
-    every worker in candidates { load(result, worker) <= limit }
+    every worker in candidates { copies_on(result, worker.id) <= limit }
   }
 
   var hosts = copy current
@@ -149,8 +146,8 @@ fn best_for_one_more(hosts: [WorkerId], candidates: [Candidate], slots: Slots?) 
 // With `extra` more copies, how many a worker has beyond its slots, and when it finishes them all.
 // These are compared in that order, so no speed makes up for a lack of room.
 fn burden(hosts: [WorkerId], worker: Candidate, extra: u8, slots: Slots?) -> (Int, i128) {
-  claim result.0 == excess(load(hosts, worker) + extra, slots)
-  claim result.1 == (load(hosts, worker) + extra) * worker.job_time
+  claim result.0 == excess(copies_on(hosts, worker.id) + extra, slots)
+  claim result.1 == (copies_on(hosts, worker.id) + extra) * worker.job_time
 
   copies = hosts.count(host => host == worker.id) + extra
   beyond = if slots is some(limit) { max(copies - limit, 0) } else { 0 }
@@ -167,7 +164,7 @@ spec fn crowding(hosts: [WorkerId], candidates: [Candidate], slots: Slots?) -> I
 
   last = candidates.last() else return 0
   crowding(hosts, candidates[..candidates.size - 1], slots)
-    + wait(excess(load(hosts, last), slots), 1)
+    + wait(excess(copies_on(hosts, last.id), slots), 1)
 }
 
 // Twice the sum of the times at which the copies are finished. A move that leaves the crowding as
@@ -176,7 +173,8 @@ spec fn total_wait(hosts: [WorkerId], candidates: [Candidate]) -> Int {
   claim result >= 0
 
   last = candidates.last() else return 0
-  total_wait(hosts, candidates[..candidates.size - 1]) + wait(load(hosts, last), last.job_time)
+  total_wait(hosts, candidates[..candidates.size - 1])
+    + wait(copies_on(hosts, last.id), last.job_time)
 }
 
 spec fn wait(copies: Int, job_time: Int) -> Int { copies * (copies + 1) * job_time }
@@ -201,13 +199,17 @@ proof fn move_changes_totals(
 
   claim total_wait(after, candidates)
     == total_wait(before, candidates)
-      - (if candidates.has(giver) { 2 * load(before, giver) * giver.job_time } else { 0 })
-      + (if candidates.has(taker) { 2 * (load(before, taker) + 1) * taker.job_time } else { 0 })
+      - (if candidates.has(giver) { 2 * copies_on(before, giver.id) * giver.job_time } else { 0 })
+      + (if candidates.has(taker) {
+        2 * (copies_on(before, taker.id) + 1) * taker.job_time
+      } else {
+        0
+      })
 
   claim crowding(after, candidates, slots)
     == crowding(before, candidates, slots)
-      - (if candidates.has(giver) { 2 * excess(load(before, giver), slots) } else { 0 })
-      + (if candidates.has(taker) { 2 * excess(load(before, taker) + 1, slots) } else { 0 })
+      - (if candidates.has(giver) { 2 * excess(copies_on(before, giver.id), slots) } else { 0 })
+      + (if candidates.has(taker) { 2 * excess(copies_on(before, taker.id) + 1, slots) } else { 0 })
 
   if candidates.size > 0 {
     move_changes_totals(before, after, id, giver, taker, candidates[..candidates.size - 1], slots)
@@ -225,10 +227,10 @@ proof fn full_workers_need_copies(
 
   claim if slots is some(limit)
       and candidates.last() is some(last)
-      and candidates.all(worker => load(hosts, worker) >= limit) {
+      and candidates.all(worker => copies_on(hosts, worker.id) >= limit) {
     hosts.count(host => host <= last.id)
       >= candidates.size * limit
-        + (if candidates.has(busiest) { load(hosts, busiest) - limit } else { 0 })
+        + (if candidates.has(busiest) { copies_on(hosts, busiest.id) - limit } else { 0 })
   }
 
   if candidates.size > 0 {
