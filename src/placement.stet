@@ -1,4 +1,6 @@
-// Which worker hosts which copy.
+// Which worker hosts which copy. The rule for placing them is `rebalanced`, and the argument that
+// it ends is in placement_proofs.stet.
+part placement_proofs
 
 pub type WorkerId = Size
 
@@ -154,86 +156,7 @@ fn burden(hosts: [WorkerId], worker: Candidate, extra: u8, slots: Slots?) -> (In
   (beyond, i128(copies) * worker.job_time)
 }
 
+// How many of a worker's copies are beyond its slots.
 spec fn excess(copies: Int, slots: Slots?) -> Int {
   if slots is some(limit) { max(copies - limit, 0) } else { 0 }
-}
-
-// Twice the sum of how far each copy is beyond its host's slots. No move makes it larger.
-spec fn crowding(hosts: [WorkerId], candidates: [Candidate], slots: Slots?) -> Int {
-  claim result >= 0
-
-  last = candidates.last() else return 0
-  crowding(hosts, candidates[..candidates.size - 1], slots)
-    + wait(excess(copies_on(hosts, last.id), slots), 1)
-}
-
-// Twice the sum of the times at which the copies are finished. A move that leaves the crowding as
-// it was makes this smaller.
-spec fn total_wait(hosts: [WorkerId], candidates: [Candidate]) -> Int {
-  claim result >= 0
-
-  last = candidates.last() else return 0
-  total_wait(hosts, candidates[..candidates.size - 1])
-    + wait(copies_on(hosts, last.id), last.job_time)
-}
-
-spec fn wait(copies: Int, job_time: Int) -> Int { copies * (copies + 1) * job_time }
-
-// A move takes away the giver's last burden, and adds one to the taker's.
-proof fn move_changes_totals(
-  before: [WorkerId],
-  after: [WorkerId],
-  id: Int,
-  giver: Candidate,
-  taker: Candidate,
-  candidates: [Candidate],
-  slots: Slots?,
-) {
-  require is_in_order(candidates) and giver.id != taker.id
-  require 0 <= id < before.size
-    and before[id] == giver.id
-    and after == before.with_item_at(id, taker.id)
-  require every worker in candidates {
-    (worker.id != giver.id or worker == giver) and (worker.id != taker.id or worker == taker)
-  }
-
-  claim total_wait(after, candidates)
-    == total_wait(before, candidates)
-      - (if candidates.has(giver) { 2 * copies_on(before, giver.id) * giver.job_time } else { 0 })
-      + (if candidates.has(taker) {
-        2 * (copies_on(before, taker.id) + 1) * taker.job_time
-      } else {
-        0
-      })
-
-  claim crowding(after, candidates, slots)
-    == crowding(before, candidates, slots)
-      - (if candidates.has(giver) { 2 * excess(copies_on(before, giver.id), slots) } else { 0 })
-      + (if candidates.has(taker) { 2 * excess(copies_on(before, taker.id) + 1, slots) } else { 0 })
-
-  if candidates.size > 0 {
-    move_changes_totals(before, after, id, giver, taker, candidates[..candidates.size - 1], slots)
-  }
-}
-
-// If all are full and one is overfull, there are more copies than slots.
-proof fn full_workers_need_copies(
-  hosts: [WorkerId],
-  candidates: [Candidate],
-  busiest: Candidate,
-  slots: Slots?,
-) {
-  require is_in_order(candidates)
-
-  claim if slots is some(limit)
-      and candidates.last() is some(last)
-      and candidates.all(worker => copies_on(hosts, worker.id) >= limit) {
-    hosts.count(host => host <= last.id)
-      >= candidates.size * limit
-        + (if candidates.has(busiest) { copies_on(hosts, busiest.id) - limit } else { 0 })
-  }
-
-  if candidates.size > 0 {
-    full_workers_need_copies(hosts, candidates[..candidates.size - 1], busiest, slots)
-  }
 }
