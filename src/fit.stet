@@ -14,6 +14,9 @@ pub data Fit {
   max_copies: CopyCount,
 }
 
+// How many of a trial's rounds are left out of its swap rates, whatever `--warmup` says.
+pub fn Fit.trial_warmup(self) -> Int { @trial_rounds / 10 }
+
 // The experiment's temperatures, rounded to the nearest thousandth, with repeats dropped.
 pub fn first_ladder(experiment: Experiment) -> Ladder {
   claim if experiment.spacing is :listed(given) { result == given.value }

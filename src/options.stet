@@ -13,6 +13,8 @@ import ./worker { Plan, RoundCount, WorkerCount }
 const usual_copies = 8
 const usual_coldest: Temperature = 1.8
 const usual_hottest: Temperature = 3.0
+const usual_trial_rounds = 200
+const usual_max_copies = 100
 
 // Runs copies of a magnetic grid at a ladder of temperatures, on simulated workers.
 // The results go to standard output, and an account of the workers to standard error.
@@ -117,8 +119,10 @@ pub fn Options.plan(self) -> Plan {
     spacing,
   }
 
-  fit = @fit.map(goal => {
-    Fit { goal, trial_rounds: @trial_rounds else 200, max_copies: @max_copies else 100 }
+  fit = @fit.map(goal => Fit {
+    goal,
+    trial_rounds: @trial_rounds else usual_trial_rounds,
+    max_copies: @max_copies else usual_max_copies,
   })
 
   Plan { experiment, rounds: @rounds, workers: @workers, fit, slots: @slots }

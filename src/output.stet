@@ -6,36 +6,36 @@ import ./options { Options, is_given_back, is_same_study, workers_stay_out }
 import ./report
 import ./stage { Fitted }
 
-pub spec fn bytes(options: Options, fitted: Fitted?, record: Ledger) -> [u8] {
-  if options.csv { return csv(record) }
+pub spec fn bytes(options: Options, fitted: Fitted?, ledger: Ledger) -> [u8] {
+  if options.csv { return csv(ledger) }
 
-  report.heading(record).bytes
+  report.heading(ledger).bytes
     + report.fit_line(fitted).bytes
-    + report.tables(record, options.warmup_rounds()).bytes
+    + report.tables(ledger, options.warmup_rounds()).bytes
 }
 
-spec fn csv(record: Ledger) -> [u8] {
-  report.csv_heading.bytes + record.rounds.flat_map(round => report.csv_rows(round).bytes)
+spec fn csv(ledger: Ledger) -> [u8] {
+  report.csv_heading.bytes + ledger.rounds.flat_map(round => report.csv_rows(round).bytes)
 }
 
-pub fn print(options: Options, fitted: Fitted?, record: Ledger) fails io.Error {
-  claim if succeeds { io.printed() == bytes(options, fitted, record) }
+pub fn print(options: Options, fitted: Fitted?, ledger: Ledger) fails io.Error {
+  claim if succeeds { io.printed() == bytes(options, fitted, ledger) }
 
-  if options.csv { return print_csv(record) }
+  if options.csv { return print_csv(ledger) }
   io.with_stdout(add => {
-    add(report.heading(record))
+    add(report.heading(ledger))
     add(report.fit_line(fitted))
-    add(report.tables(record, options.warmup_rounds()))
+    add(report.tables(ledger, options.warmup_rounds()))
   })
 }
 
 // It goes out a round at a time, since the whole text may be large.
-fn print_csv(record: Ledger) fails io.Error {
-  claim if succeeds { io.printed() == csv(record) }
+fn print_csv(ledger: Ledger) fails io.Error {
+  claim if succeeds { io.printed() == csv(ledger) }
 
   io.with_stdout(add => {
     add(report.csv_heading)
-    for round in record.rounds { add(report.csv_rows(round)) }
+    for round in ledger.rounds { add(report.csv_rows(round)) }
   })
 }
 

@@ -53,23 +53,23 @@ pub fn Stage.experiment(self) -> Experiment {
   }
 }
 
-// The stage that follows a trial, given that trial's record.
-pub fn Stage.next(self, record: Ledger) -> Stage {
-  require record.experiment == @experiment()
-  require @task is :trial(wanted, _) and record.rounds.size == wanted.trial_rounds
+// The stage that follows a trial, given that trial's ledger.
+pub fn Stage.next(self, ledger: Ledger) -> Stage {
+  require ledger.experiment == @experiment()
+  require @task is :trial(wanted, _) and ledger.rounds.size == wanted.trial_rounds
 
   claim result.number == @number + 1 and result.given == @given and result.fit == @fit
 
   :trial(fit, ladder) = @task else panic("it's a trial")
-  rates = List.filled_by(record.experiment.copies - 1, rung => {
-    measurements.swaps_up(record, fit.trial_rounds / 10, rung)
+  rates = List.filled_by(ledger.experiment.copies - 1, rung => {
+    measurements.swaps_up(ledger, fit.trial_warmup(), rung)
   })
 
-  prove rates == undisturbed_rates(record.experiment, record.rounds.size) by {
+  prove rates == undisturbed_rates(ledger.experiment, ledger.rounds.size) by {
     prove every rung in 0..rates.size {
-      rates[rung] == undisturbed_rate(record.experiment, record.rounds.size, rung)
+      rates[rung] == undisturbed_rate(ledger.experiment, ledger.rounds.size, rung)
     } by {
-      counts_agree(record, fit.trial_rounds / 10, rung)
+      counts_agree(ledger, fit.trial_warmup(), rung)
     }
   }
 
@@ -116,22 +116,22 @@ spec fn undisturbed_rate(experiment: Experiment, rounds: Size, rung: Rung) -> Sw
 }
 
 // Counting over a ledger's rounds is counting over the same rounds of the undisturbed run.
-proof fn counts_agree(record: Ledger, first: Size, rung: Rung) {
-  require first <= record.rounds.size and rung < record.experiment.copies
-  decreases record.rounds.size - first
+proof fn counts_agree(ledger: Ledger, first: Size, rung: Rung) {
+  require first <= ledger.rounds.size and rung < ledger.experiment.copies
+  decreases ledger.rounds.size - first
 
-  spec experiment = record.experiment
-  spec rounds = record.rounds[first..]
-  spec numbers = range_list(first, record.rounds.size)
+  spec experiment = ledger.experiment
+  spec rounds = ledger.rounds[first..]
+  spec numbers = range_list(first, ledger.rounds.size)
   claim rounds.count(round => swap.partner(experiment, round.number, rung) > rung)
     == numbers.count(round => swap.partner(experiment, round, rung) > rung)
   claim rounds.count(round => round.entries[rung].next_rung > rung)
     == numbers.count(round => undisturbed.next_rung(experiment, round, rung) > rung)
 
-  if first < record.rounds.size {
-    counts_agree(record, first + 1, rung)
-    prove rounds == [record.rounds[first]] + record.rounds[first + 1..]
-    prove numbers == [first] + range_list(first + 1, record.rounds.size)
+  if first < ledger.rounds.size {
+    counts_agree(ledger, first + 1, rung)
+    prove rounds == [ledger.rounds[first]] + ledger.rounds[first + 1..]
+    prove numbers == [first] + range_list(first + 1, ledger.rounds.size)
   }
 }
 
