@@ -39,8 +39,8 @@
 - Weak neighbors that are 0.001 apart take none of the room under `--max-copies`.
 
 ### How a run ends
-- A trial or the real run ends when the first worker has recorded its every round. Incidents after
-  the end of the real run don't happen.
+- The first worker to record a trial's every round ends that trial, as it would the real run.
+  Incidents after the end of the real run don't happen.
 - A trial's jobs are needed once, so those of one that's repeated count as done again.
 - If the results can't be written, standard error says only that, with no warnings or account.
 - If every worker crashes for good, the account stops at the last crash, even if a cut begins or
